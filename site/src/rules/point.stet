@@ -25,10 +25,15 @@ pub fn Point.distance_squared(self, other: Point) -> Int {
 pub fn Point.distance(self, other: Point) -> F64 { F64(@distance_squared(other)).sqrt() }
 
 pub fn Point.is_closer_than(self, reach: Length, other: Point) -> Bool {
-  claim if result { -reach < @x - other.x < reach and -reach < @y - other.y < reach }
+  claim if result {
+    -reach < @x - other.x < reach and -reach < @y - other.y < reach
+  }
 
   @distance_squared(other) < reach * reach
 }
+
+// Whether it's in the square that reaches this far from the origin.
+pub fn Point.is_within(self, reach: Int) -> Bool { -reach <= @x <= reach and -reach <= @y <= reach }
 
 // Twice the area of a triangle. It's positive if a, b and c run clockwise on the screen.
 pub fn turn(a: Point, b: Point, c: Point) -> Int {

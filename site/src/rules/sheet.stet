@@ -1,0 +1,45 @@
+// A sheet is a comb that's being built. Its cells have centers, but no walls yet.
+import ./ground { Ground }
+import ./plan { Plan, Squeeze }
+import ./point { Length, Point }
+
+pub data Site {
+  // The index of the start that it grew from.
+  patch: Size,
+  // The width that it has if nothing squeezes it.
+  width: Length,
+  // When it was begun, as the distance that the patches had spread by then.
+  born: F64,
+}
+
+pub type Sheet {
+  pub readonly ground: Ground,
+  pub readonly sites: List<Site>,
+  squeeze: Squeeze,
+  pub readonly widest: Length,
+}
+  claim @sites.size == @ground.centers.size
+
+pub fn Sheet.new(plan: Plan) -> Sheet {
+  claim result.ground.least_width == plan.least_width()
+
+  has_drones = plan.starts.any(start => start.size == :drone)
+  widest = plan.width(if has_drones { :drone } else { :worker })
+  Sheet { ground: Ground(plan.least_width()), sites: [], squeeze: plan.squeeze, widest }
+}
+
+// Adds a cell if there's room, and returns whether there was. Large cells ask for more room than
+// the ground's minimum, so that they're squeezed no harder than small ones.
+pub fn Sheet.add(edit self, at: Point, site: Site) -> Bool {
+  claim @ground.least_width == old @ground.least_width
+  claim @ground.centers == if result { old @ground.centers + [at] } else { old @ground.centers }
+
+  for id in @ground.near(at, @widest) {
+    room = (site.width + @sites[id].width) / 2 * @squeeze / 100
+    if at.is_closer_than(room, @ground.centers[id]) { return false }
+  }
+
+  if not @ground.add(at) { return false }
+  @sites.push(site)
+  true
+}
