@@ -7,6 +7,8 @@ import ./triangle { Triangle }
 // A cell's neighbors, clockwise. There's a triangle for each one and the one after it.
 pub data Ring { neighbors: List<Size> = [], triangles: List<Triangle> = [] }
 
+pub fn Ring.corners(self) -> List<Point> { @triangles.map(triangle => triangle.corner()) }
+
 // How far to search, as a percentage of the widest cell. The first is nearly always enough.
 const searches = [170, 300, 600]
 

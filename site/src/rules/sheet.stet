@@ -43,3 +43,14 @@ pub fn Sheet.add(edit self, at: Point, site: Site) -> Bool {
   @sites.push(site)
   true
 }
+
+// Moves a cell, unless that would leave it or another with less than the minimum room.
+pub fn Sheet.nudge(edit self, id: Size, to: Point) {
+  require id < @sites.size
+  claim @ground.least_width == old @ground.least_width and @sites.size == old @sites.size
+  claim every other, center in old @ground.centers {
+    other == id or @ground.centers[other] == center
+  }
+
+  _ = @ground.move(id, to)
+}

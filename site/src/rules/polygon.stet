@@ -1,0 +1,42 @@
+// A polygon is a list of its corners, in order.
+import ./point { Point, turn }
+
+// The point that it would balance on. It has to have some area.
+pub fn centroid(corners: [Point]) -> Point {
+  var area = 0, x = 0, y = 0
+  for i in 2..corners.size {
+    (a, b, c) = (corners[0], corners[i - 1], corners[i])
+    weight = turn(a, b, c)
+    area += weight
+    x += weight * (a.x + b.x + c.x)
+    y += weight * (a.y + b.y + c.y)
+  }
+
+  Point.nearest(F64(x) / F64(3 * area), F64(y) / F64(3 * area))
+}
+
+// A point is inside if a ray from it crosses an odd number of sides. One that's right on the wall
+// between two polygons is in just one of them.
+pub fn contains(corners: [Point], point: Point) -> Bool {
+  var is_inside = false
+  var from = corners.last() else return false
+  for to in corners {
+    if (from.y > point.y) != (to.y > point.y) {
+      side = turn(from, to, point)
+      if side != 0 and (side > 0) == (to.y > from.y) { is_inside = not is_inside }
+    }
+
+    from = to
+  }
+
+  is_inside
+}
+
+test "an L-shaped polygon balances off its middle, and doesn't hold its notch" {
+  corners = [
+    Point(0, 0), Point(60, 0), Point(60, 60), Point(120, 60), Point(120, 120), Point(0, 120),
+  ]
+  expect centroid(corners) == Point(50, 70)
+  expect contains(corners, Point(30, 60)) and contains(corners, Point(100, 100))
+  expect not contains(corners, Point(100, 30)) and not contains(corners, Point(-1, 60))
+}
