@@ -1,7 +1,7 @@
 // What the bees do where two patches meet. They plug the gaps, and then even out the cells.
 import ./growth { grow }
 import ./neighbors { ring_around }
-import ./plan { Plan, frame_reach }
+import ./plan { Plan }
 import ./point { Point }
 import ./polygon
 import ./sheet { Sheet, Site }
@@ -27,7 +27,7 @@ fn plug_gaps(edit sheet: Sheet) {
   // The cells that are added get their turn too.
   var id = 0
   while id < sheet.sites.size {
-    if is_near_frame(sheet, id) and ring_around(sheet, id) is some(ring) {
+    if sheet.is_near_frame(id) and ring_around(sheet, id) is some(ring) {
       born = ring.neighbors.map(neighbor => sheet.sites[neighbor].born).max() else 0.0
       site = Site { ..sheet.sites[id], born }
       for triangle in ring.triangles { _ = sheet.add(triangle.hollow(), site) }
@@ -37,23 +37,18 @@ fn plug_gaps(edit sheet: Sheet) {
   }
 }
 
-// Cells that are farther out than this are only there to surround the others.
-fn is_near_frame(sheet: Sheet, id: Size) -> Bool {
-  sheet.ground.centers[id].is_within(frame_reach + 2 * sheet.widest)
-}
-
 // The cells that may move: those that touch another patch, and their neighbors.
 fn loose_cells(sheet: Sheet) -> List<Size> {
   var loose = Set<Size>()
   for id, site in sheet.sites {
-    if not is_near_frame(sheet, id) { continue }
+    if not sheet.is_near_frame(id) { continue }
     ring = ring_around(sheet, id) else continue
     if ring.neighbors.all(neighbor => sheet.sites[neighbor].patch == site.patch) { continue }
     loose.add(id)
     for neighbor in ring.neighbors { loose.add(neighbor) }
   }
 
-  loose.into_list().filter(id => is_near_frame(sheet, id))
+  loose.into_list().filter(id => sheet.is_near_frame(id))
 }
 
 // In each round, every loose cell moves to the middle of the space that its walls enclose.

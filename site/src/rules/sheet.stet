@@ -1,6 +1,6 @@
 // A sheet is a comb that's being built. Its cells have centers, but no walls yet.
 import ./ground { Ground }
-import ./plan { Plan, Squeeze }
+import ./plan { Plan, Squeeze, frame_reach }
 import ./point { Length, Point }
 
 pub data Site {
@@ -26,6 +26,11 @@ pub fn Sheet.new(plan: Plan) -> Sheet {
   has_drones = plan.starts.any(start => start.size == :drone)
   widest = plan.width(if has_drones { :drone } else { :worker })
   Sheet { ground: Ground(plan.least_width()), sites: [], squeeze: plan.squeeze, widest }
+}
+
+// Cells that are farther out than this are only there to surround the others.
+pub fn Sheet.is_near_frame(self, id: Size) -> Bool {
+  @ground.centers[id].is_within(frame_reach + 2 * @widest)
 }
 
 // Adds a cell if there's room, and returns whether there was. Large cells ask for more room than

@@ -16,26 +16,27 @@ pub fn Triangle.encloses(self, point: Point) -> Int {
 pub fn Triangle.hollow(self) -> Point {
   (to_b, to_c) = (@a.distance_squared(@b), @a.distance_squared(@c))
   scale = 2 * turn(@a, @b, @c)
-  x = @a.x + (to_b * (@c.y - @a.y) - to_c * (@b.y - @a.y)).floor_div(scale)
-  y = @a.y + (to_c * (@b.x - @a.x) - to_b * (@c.x - @a.x)).floor_div(scale)
+  x = @a.x + rounded_quotient(to_b * (@c.y - @a.y) - to_c * (@b.y - @a.y), scale)
+  y = @a.y + rounded_quotient(to_c * (@b.x - @a.x) - to_b * (@c.x - @a.x), scale)
   Point.nearest(F64(x), F64(y))
 }
 
+fn rounded_quotient(a: Int, b: Int) -> Int { (a + b / 2).floor_div(b) }
+
 // Where the three cells' walls meet. At the hollow itself, some walls would be too short to see,
-// and a cell with seven sides would look like a hexagon. So the corner is drawn halfway toward the
-// triangle's middle, as warm wax evens itself out. In a regular patch those are the same place.
+// and a cell with seven sides would look like a hexagon. So the corner is drawn a quarter of the
+// way toward the triangle's middle. Much more would pinch small cells below the minimum size. In a
+// regular patch, the hollow and the middle are the same place.
 pub fn Triangle.corner(self) -> Point {
   hollow = @hollow()
-  Point.nearest(
-    F64(3 * hollow.x + @a.x + @b.x + @c.x) / 6.0,
-    F64(3 * hollow.y + @a.y + @b.y + @c.y) / 6.0,
-  )
+  (middle_x, middle_y) = (F64(@a.x + @b.x + @c.x) / 3.0, F64(@a.y + @b.y + @c.y) / 3.0)
+  Point.nearest(0.75 * F64(hollow.x) + 0.25 * middle_x, 0.75 * F64(hollow.y) + 0.25 * middle_y)
 }
 
 test "a right triangle's hollow is the middle of its long side" {
   triangle = Triangle { a: Point(0, 0), b: Point(600, 0), c: Point(0, 1200) }
   expect triangle.hollow() == Point(300, 600)
-  expect triangle.corner() == Point(250, 500)
+  expect triangle.corner() == Point(275, 550)
   expect triangle.encloses(Point(600, 1199)) > 0
   expect triangle.encloses(Point(600, 1200)) == 0
   expect triangle.encloses(Point(600, 1201)) < 0

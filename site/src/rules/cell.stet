@@ -1,0 +1,30 @@
+import ./plan { frame_reach }
+import ./point { Point }
+import ./sheet { Site }
+
+// One face of a wall. A cell's sides run clockwise, so its neighbor has the same one reversed.
+pub data Side { from: Point, to: Point }
+
+pub fn Side.reversed(self) -> Side { Side { from: @to, to: @from } }
+
+// Every outline fits in the frame, so the inner walls include all that a picture can show.
+pub fn Side.is_inner(self) -> Bool { @from.is_within(frame_reach) or @to.is_within(frame_reach) }
+
+pub type Cell {
+  pub readonly site: Site,
+  pub readonly center: Point,
+  pub readonly corners: List<Point>,
+  pub readonly sides: List<Side>,
+}
+  // The sides that are counted are just those of the closed shape that's drawn.
+  claim @sides.size == @corners.size
+  claim every i, side in @sides {
+    side.from == @corners[i] and side.to == @corners[if i + 1 < @corners.size { i + 1 } else { 0 }]
+  }
+
+pub fn Cell.new(site: Site, center: Point, take corners: List<Point>) -> Cell {
+  claim result.corners == corners
+
+  sides = List.filled_by(corners.size, i => Side { from: corners[i], to: corners[(i + 1) % corners.size] })
+  Cell { site, center, corners, sides }
+}

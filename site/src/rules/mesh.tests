@@ -1,0 +1,167 @@
+import random
+import ./plan { CellSize, Plan, Spot, Start }
+import ./point { Point, turn }
+import ./polygon
+import ./seams
+import ./sheet { Site }
+
+fn cell_of(patch: Size, corners: [(Int, Int)]) -> Cell {
+  Cell(Site { patch, width: 540, born: 0.0 }, Point(0, 0), corners.map(((x, y)) => Point(x, y)))
+}
+
+test "cells join only if each inner wall has one on each face" {
+  // Three wedges meet at the origin, and their outer sides are beyond the frame.
+  first = cell_of(0, [(0, 0), (9000, 0), (-9000, 9000)])
+  second = cell_of(0, [(0, 0), (-9000, 9000), (-9000, -9000)])
+  third = cell_of(1, [(0, 0), (-9000, -9000), (9000, 0)])
+  expect join([first, second]) is none
+  expect join([first, second, third, third]) is none
+  expect join([cell_of(0, [(0, 0), (9000, 0)])]) is none
+
+  mesh = join([first, second, third]) else panic("the wedges didn't join")
+  expect mesh.meeting_walls() == [first.sides[0], second.sides[2]]
+}
+
+// Each of these checks a rule of the brief against the shapes that are drawn, and nothing else.
+
+fn expect_tiling(mesh: Mesh) {
+  for x in -6000..=6000 by 750 {
+    for y in -6000..=6000 by 750 {
+      at = Point(x, y)
+      expect mesh.cells.count(
+        cell => cell.center.is_closer_than(2000, at) and polygon.contains(cell.corners, at)
+      ) == 1
+    }
+  }
+}
+
+// A person counts the same sides as the overlay if each is long enough to see, and each corner
+// bends. A few corners are nearly flat in the moment before the first round of relaxing.
+fn expect_plain_sides(cell: Cell, plan: Plan, round: Size) {
+  for i, side in cell.sides {
+    next = cell.sides[(i + 1) % cell.sides.size]
+    (length, next_length) = (side.from.distance(side.to), next.from.distance(next.to))
+    bend = F64(turn(side.from, side.to, next.to)) / (length * next_length)
+    expect turn(cell.center, side.from, side.to) > 0
+    expect length >= 0.1 * F64(plan.least_width())
+    if round > 0 { expect bend >= (5.0).to_radians().sin() }
+  }
+}
+
+fn expect_minimum_size(cell: Cell, plan: Plan) {
+  area = F64(cell.sides.sum(side => turn(cell.center, side.from, side.to))) / 2.0
+  radius = F64(plan.worker_width * plan.squeeze) / 200.0
+  expect area >= 3.1416 * radius * radius
+}
+
+fn expect_regular(cell: Cell, plan: Plan) {
+  start = plan.starts[cell.site.patch]
+  radius = F64(plan.width(start.size)) / (3.0).sqrt()
+  expect cell.corners.size == 6
+  for sixth in 0..6 {
+    angle = F64(start.tilt + 30 + 60 * sixth).to_radians()
+    ideal = Point.nearest(
+      F64(cell.center.x) + radius * angle.cos(),
+      F64(cell.center.y) + radius * angle.sin(),
+    )
+    expect cell.corners.any(corner => corner.distance(ideal) < 2.5)
+  }
+}
+
+// The cells that are on a meeting line, or within two cells of one that is.
+fn near_meeting_lines(mesh: Mesh) -> List<Bool> {
+  var reached = Set.of(mesh.meeting_walls().flat_map(wall => [wall.from, wall.to]))
+  for _ in 0..2 {
+    for cell in mesh.cells.filter(cell => cell.corners.any(corner => reached.has(corner))) {
+      for corner in cell.corners { reached.add(corner) }
+    }
+  }
+
+  mesh.cells.map(cell => cell.corners.any(corner => reached.has(corner)))
+}
+
+// The centers of the cells that are away from the lines as the patches first met. Relaxing can
+// shift a line by a cell, so it isn't measured again afterward.
+fn away_from_meeting_lines(sheet: Sheet) -> Set<Point> {
+  mesh = Mesh.of(sheet)
+  is_near_line = near_meeting_lines(mesh)
+  var centers = Set<Point>()
+  for id, cell in mesh.cells {
+    // A line can also pass just outside the frame, where the mesh doesn't show it.
+    is_well_inside = cell.center.is_within(frame_reach - 3 * sheet.widest)
+    nearby = sheet.ground.near(cell.center, 4 * sheet.widest)
+    is_alone = nearby.all(other => sheet.sites[other].patch == cell.site.patch)
+    if is_alone or (is_well_inside and not is_near_line[id]) { centers.add(cell.center) }
+  }
+
+  centers
+}
+
+// Returns how many cells were far enough from a meeting line to be checked for being regular.
+fn expect_rules(plan: Plan, round: Size) -> Int {
+  sheets = seams.build(plan)
+  mesh = Mesh.of(sheets[round])
+  expect_tiling(mesh)
+  for cell in mesh.cells {
+    expect_plain_sides(cell, plan, round)
+    expect_minimum_size(cell, plan)
+  }
+
+  away = away_from_meeting_lines(sheets[0])
+  regular = mesh.cells.filter(cell => away.has(cell.center))
+  expect regular.size == away.size
+  for cell in regular { expect_regular(cell, plan) }
+  regular.size
+}
+
+test "one patch is regular all over" {
+  plan = Plan {
+    starts: [
+      Start {
+        at: Spot(-6500, 6500),
+        tilt: each(-30, 0, 17),
+        size: each(CellSize.worker, CellSize.drone),
+      },
+    ],
+  }
+
+  expect expect_rules(plan, seams.rounds) == Mesh.of(seams.build(plan)[0]).cells.size
+}
+
+test "patches that mirror each other, so that corners tie, keep the rules" {
+  (gap, tilt) = (each(2700, 2835, 2900), each(0, 15, 30))
+  plan = Plan {
+    starts: [Start { at: Spot(-gap, 0), tilt }, Start { at: Spot(gap, 0), tilt: -tilt }],
+  }
+
+  expect expect_rules(plan, each(0, seams.rounds)) > 400
+}
+
+test "two starts with just enough room between them keep the rules" {
+  starts = [Start { at: Spot(0, 0) }, Start { at: Spot(0, -240), tilt: 1 }]
+  expect expect_rules(Plan { starts, worker_width: 400, squeeze: 60 }, each(1, seams.rounds)) > 400
+}
+
+test "any plan keeps the rules" (plan: Plan, round: u8) {
+  _ = expect_rules(plan, round % (seams.rounds + 1))
+}
+
+// Generated plans lean toward the ends of their ranges, so these spread over the rest.
+test "scattered and huddled starts keep the rules" (seed: u32) {
+  var rng = random.new(seed)
+  reach = if rng.chance(0.3) { 900 } else { 6500 }
+  starts = List.filled_by(rng.between(2, 8), _ => Start {
+    at: Spot(rng.between(-reach, reach), rng.between(-reach, reach)),
+    tilt: rng.between(-30, 30),
+    size: if rng.chance(0.4) { :drone } else { :worker },
+  })
+
+  plan = Plan {
+    starts,
+    worker_width: rng.between(400, 650),
+    drone_width: rng.between(650, 1000),
+    squeeze: rng.between(60, 85),
+  }
+
+  _ = expect_rules(plan, if rng.chance(0.3) { 0 } else { seams.rounds })
+}
