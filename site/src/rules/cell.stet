@@ -1,5 +1,6 @@
 import ./plan { frame_reach }
 import ./point { Point }
+import ./polygon
 import ./sheet { Site }
 
 // One face of a wall. A cell's sides run clockwise, so its neighbor has the same one reversed.
@@ -25,6 +26,12 @@ pub type Cell {
 pub fn Cell.new(site: Site, center: Point, take corners: List<Point>) -> Cell {
   claim result.corners == corners
 
-  sides = List.filled_by(corners.size, i => Side { from: corners[i], to: corners[(i + 1) % corners.size] })
+  sides = List.filled_by(corners.size, i => Side {
+    from: corners[i],
+    to: corners[(i + 1) % corners.size],
+  })
+
   Cell { site, center, corners, sides }
 }
+
+pub fn Cell.contains(self, point: Point) -> Bool { polygon.contains(@corners, point) }

@@ -32,6 +32,27 @@ pub fn contains(corners: [Point], point: Point) -> Bool {
   is_inside
 }
 
+// Whether a side of a small polygon crosses a side of a large one.
+pub fn crosses(small: [Point], large: [Point]) -> Bool {
+  heights = small.map(corner => corner.y)
+  (some(top), some(bottom)) = (heights.min(), heights.max()) else return false
+  for i, a in large {
+    b = large[(i + 1) % large.size]
+    if max(a.y, b.y) < top or min(a.y, b.y) > bottom { continue }
+    for j, c in small {
+      d = small[(j + 1) % small.size]
+      if separates(a, b, c, d) and separates(c, d, a, b) { return true }
+    }
+  }
+
+  false
+}
+
+// Whether the line through a and b has c on one side and d on the other.
+fn separates(a: Point, b: Point, c: Point, d: Point) -> Bool {
+  (turn(a, b, c) > 0) != (turn(a, b, d) > 0)
+}
+
 test "an L-shaped polygon balances off its middle, and doesn't hold its notch" {
   corners = [
     Point(0, 0), Point(60, 0), Point(60, 60), Point(120, 60), Point(120, 120), Point(0, 120),
