@@ -1,3 +1,5 @@
+import math { tau }
+
 // Lengths are whole hundredths of a millimeter. That makes every comparison exact, so two cells
 // can't disagree about the wall between them.
 pub const units_per_mm = 100
@@ -34,6 +36,13 @@ pub fn Point.is_closer_than(self, reach: Length, other: Point) -> Bool {
 
 // Whether it's in the square that reaches this far from the origin.
 pub fn Point.is_within(self, reach: Int) -> Bool { -reach <= @x <= reach and -reach <= @y <= reach }
+
+// A number from 0 to 1 that looks random, but is always the same for a place and a `salt`.
+pub fn Point.grain(self, salt: Int) -> F64 {
+  wave =
+    (F64(@x) * 12.9898 + F64(@y) * 78.233 + F64(salt) * 37.719).floor_mod(tau).sin() * 43758.5453
+  wave - wave.floor()
+}
 
 // Twice the area of a triangle. It's positive if a, b and c run clockwise on the screen.
 pub fn turn(a: Point, b: Point, c: Point) -> Int {
