@@ -1,0 +1,100 @@
+// Paints the whole picture, from the back to the front.
+import browser
+import ../rules/comb { Comb }
+import ../rules/design { Design }
+import ../rules/stores { Store }
+import ./cells
+import ./pen { Pen, add_polygon, glow }
+
+// The picture reaches this far left, right and up from the middle of the comb.
+pub const picture_reach = 7600.0
+
+pub fn paint(canvas: HTMLCanvasElement, design: Design, comb: Comb, stores: [Store]) {
+  pen = canvas.get_context("2d") else return
+  scale = F64(canvas.width) / (2.0 * picture_reach)
+  pen.set_transform(scale, 0, 0, scale, scale * picture_reach, scale * picture_reach)
+  pen.line_cap = :round
+  pen.line_join = :round
+
+  paint_backdrop(pen)
+  paint_halo(pen, comb, scale)
+  pen.save()
+  trace_outline(pen, comb)
+  pen.clip()
+  paint_walls(pen, stores)
+  for store in stores { cells.paint_store(pen, store, design, 1.0) }
+  paint_lamplight(pen)
+  pen.restore()
+  paint_rim(pen, comb)
+}
+
+fn cover(pen: Pen) {
+  pen.fill_rect(-picture_reach, -picture_reach, 2.0 * picture_reach, 3.0 * picture_reach)
+}
+
+fn trace_outline(pen: Pen, comb: Comb) {
+  pen.begin_path()
+  add_polygon(pen, comb.outline)
+}
+
+fn paint_backdrop(pen: Pen) {
+  pen.fill_style = glow(pen, 0.0, 0.0, 12_000.0, ["#6b3406", "#452004", "#1f0f04", "#120903"])
+  cover(pen)
+}
+
+// The light that spills around the comb. A shadow's blur is in pixels, whatever the pen's scale.
+fn paint_halo(pen: Pen, comb: Comb, scale: F64) {
+  pen.save()
+  trace_outline(pen, comb)
+  pen.shadow_color = "rgb(255 150 20 / 0.75)"
+  pen.shadow_blur = 1000.0 * scale
+  pen.fill_style = "#3a1a04"
+  pen.fill()
+  pen.restore()
+}
+
+// The walls are deep, so they're dark against the lamp, and only their top edges catch the light.
+fn paint_walls(pen: Pen, stores: [Store]) {
+  pen.fill_style = "#7c3504"
+  for store in stores {
+    pen.begin_path()
+    add_polygon(pen, store.cell.corners)
+    pen.fill()
+  }
+
+  pen.stroke_style = "#e9a23b"
+  pen.line_width = 18
+  for store in stores {
+    pen.begin_path()
+    add_polygon(pen, store.cell.corners)
+    pen.stroke()
+  }
+}
+
+fn paint_lamplight(pen: Pen) {
+  pen.global_composite_operation = :overlay
+  pen.fill_style = glow(pen, -1200.0, -2600.0, 10_000.0, [
+    "rgb(255 225 170 / 0.4)",
+    "rgb(240 160 80 / 0.2)",
+    "rgb(110 60 0 / 0.3)",
+    "rgb(40 25 0 / 0.6)",
+  ])
+  cover(pen)
+  pen.global_composite_operation = :screen
+  pen.fill_style = glow(pen, -1200.0, -2600.0, 4800.0, [
+    "rgb(255 232 190 / 0.42)",
+    "rgb(255 190 100 / 0.14)",
+    "rgb(255 160 30 / 0)",
+  ])
+  cover(pen)
+}
+
+fn paint_rim(pen: Pen, comb: Comb) {
+  trace_outline(pen, comb)
+  pen.stroke_style = "#6a2c03"
+  pen.line_width = 150
+  pen.stroke()
+  pen.stroke_style = glow(pen, -3000.0, -6000.0, 14_000.0, ["#fff0b8", "#f6b93f", "#c9761a"])
+  pen.line_width = 70
+  pen.stroke()
+}
