@@ -1,7 +1,10 @@
-import test_tabs { css, open_tab }
+import test_tabs
+import ./helpers { color_at, open_finished }
 
-test "the page shows a bright comb on a dark ground" with test_tabs {
-  tab = open_tab("/")
-  expect tab.color_at(css("canvas"), 237.0, 300.0).r > 230
-  expect tab.color_at(css("canvas"), 10.0, 10.0).r < 50
+with test_tabs
+
+test "the page shows a bright comb on a dark ground" {
+  tab = open_finished()
+  expect color_at(tab, -31.0, -19.0).r > 230
+  expect color_at(tab, -72.0, -72.0).r < 50
 }

@@ -4,14 +4,17 @@ import ../rules/comb { Comb }
 import ../rules/design { Design }
 import ../rules/stores { Store }
 import ./cells
+import ./overlay
 import ./pen { Pen, add_polygon, glow }
 
 // The picture reaches this far left, right and up from the middle of the comb.
 pub const picture_reach = 7600.0
 
-pub fn paint(canvas: HTMLCanvasElement, design: Design, comb: Comb, stores: [Store]) {
+pub fn paint(canvas: HTMLCanvasElement, pixels: Int, design: Design, comb: Comb, stores: [Store]) {
   pen = canvas.get_context("2d") else return
-  scale = F64(canvas.width) / (2.0 * picture_reach)
+  canvas.width = pixels
+  canvas.height = pixels
+  scale = F64(pixels) / (2.0 * picture_reach)
   pen.set_transform(scale, 0, 0, scale, scale * picture_reach, scale * picture_reach)
   pen.line_cap = :round
   pen.line_join = :round
@@ -24,6 +27,8 @@ pub fn paint(canvas: HTMLCanvasElement, design: Design, comb: Comb, stores: [Sto
   paint_walls(pen, stores)
   for store in stores { cells.paint_store(pen, store, design, 1.0) }
   paint_lamplight(pen)
+  if design.marks_odd_cells { overlay.mark_odd_cells(pen, comb.whole) }
+  if design.traces_lines { overlay.trace_meeting_lines(pen, comb.meeting_walls) }
   pen.restore()
   paint_rim(pen, comb)
 }
@@ -87,6 +92,7 @@ fn paint_lamplight(pen: Pen) {
     "rgb(255 160 30 / 0)",
   ])
   cover(pen)
+  pen.global_composite_operation = :source_over
 }
 
 fn paint_rim(pen: Pen, comb: Comb) {

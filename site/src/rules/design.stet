@@ -15,4 +15,6 @@ pub data Design {
   outline: Outline = :hexagon,
   nest: Nest = Nest {},
   honey: Honey = :clover,
+  marks_odd_cells: Bool = true,
+  traces_lines: Bool = false,
 }

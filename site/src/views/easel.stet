@@ -1,0 +1,35 @@
+// The canvas, which is painted again whenever the picture or its size on the screen changes.
+import browser
+import ../hive
+import ../paint/picture
+import ../studio
+
+pub view Easel() {
+  var pixels = 0
+
+  task repaint {
+    restart on @pixels, studio.design
+
+    await next_draw()
+    canvas = document.element("canvas#picture")
+    if @pixels > 0 {
+      picture.paint(canvas, @pixels, studio.design, hive.comb, hive.stores)
+    }
+  }
+
+  fn watch_size(canvas: HTMLCanvasElement) {
+    ResizeObserver(_ => {
+      @pixels =
+        (F64(canvas.client_width) * window.device_pixel_ratio).round().to_int_clamped(0, 2400)
+    }).observe(canvas)
+  }
+
+  <div class="easel">
+    <canvas
+      id="picture"
+      role="img"
+      aria-label="A backlit honeycomb. Its outline is: {studio.design.outline.label}."
+      on.mount={watch_size(element)}
+    ></canvas>
+  </div>
+}
