@@ -1,19 +1,48 @@
+import widgets/shortcuts { Command }
+import widgets/tooltips { Tooltips }
+import ./studio
 import ./views/easel { Easel }
 import ./views/odd_cells { OddCells }
+import ./views/settings { CellSizes, Filling, Outlines }
+import ./views/toolbar { Toolbar }
+
+type Shortcut = undo | redo
+
+const commands = [
+  Command { id: Shortcut.undo, label: "Undo", keys: "mod+z" },
+  Command { id: Shortcut.redo, label: "Redo", keys: "mod+shift+z" },
+]
+
+var listener = shortcuts.Listener()
+
+fn run_shortcut(key: KeyEvent) {
+  shortcut = @listener.press(key, commands) else return
+  match shortcut {
+    :undo => studio.undo()
+    :redo => studio.redo()
+  }
+}
 
 view Page() {
-  <main class="workshop dark">
+  <main class="workshop dark" on.keydown={run_shortcut(event)}>
     <header>
       <hgroup>
         <h1>"Where the Combs Meet"</h1>
         <p>"Bees start a comb in several places. Where the patches join, hexagons won't do."</p>
       </hgroup>
+      <Toolbar/>
     </header>
     <div class="stage">
       <div class="picture-space"><Easel/></div>
     </div>
+    <div class="panel building">
+      <Outlines/>
+      <CellSizes/>
+    </div>
     <div class="panel finishing">
       <OddCells/>
+      <Filling/>
     </div>
+    <Tooltips/>
   </main>
 }

@@ -1,4 +1,5 @@
 // The design that's being worked on. Every change to it goes through here.
+import extra/undo { History }
 import ./rules/design { Design }
 import ./rules/plan { Plan, Spot, Start }
 
@@ -12,8 +13,41 @@ pub var design = Design {
   },
 }
 
+var history = History<Design>.new()
+
+// The design as it was before the gesture that's under way, such as a drag.
+var before_gesture: Design? = none
+
+live has_unrecorded_change = @before_gesture is some(before) and before != @design
+pub live can_undo = @has_unrecorded_change or @history.can_undo()
+pub live can_redo = not @has_unrecorded_change and @history.can_redo()
+
+// Makes a change that's a step by itself.
 pub fn change(make_change: fn(edit Design)) {
+  finish_gesture()
+  adjust(make_change)
+  finish_gesture()
+}
+
+// Makes one of the many changes in a gesture, which are undone together.
+pub fn adjust(make_change: fn(edit Design)) {
+  if @before_gesture is none { @before_gesture = @design }
   var next = @design
   make_change(edit next)
   @design = next
+}
+
+pub fn finish_gesture() {
+  before = @before_gesture.take() else return
+  if before != @design { @history.record(before) }
+}
+
+pub fn undo() {
+  finish_gesture()
+  @history.undo(edit @design)
+}
+
+pub fn redo() {
+  finish_gesture()
+  @history.redo(edit @design)
 }

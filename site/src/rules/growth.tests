@@ -26,6 +26,15 @@ test "two patches meet halfway" {
   }
 }
 
+test "small cells don't spread through the corners of large ones" {
+  starts = [Start { at: Spot(-3000, 0) }, Start { at: Spot(3000, 0), tilt: 20, size: :drone }]
+  sheet =
+    grow(Plan { starts, worker_width: each(400, 600), drone_width: 1000, squeeze: each(60, 70) })
+  for id, center in sheet.ground.centers {
+    if center.x > 2000 and center.is_within(frame_reach) { expect sheet.sites[id].patch == 1 }
+  }
+}
+
 test "a start that has no room never grows" {
   sheet = grow(Plan { starts: [Start { at: Spot(0, 0) }, Start { at: Spot(100, 0), tilt: 20 }] })
   expect sheet.sites.all(site => site.patch == 0)

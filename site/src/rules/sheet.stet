@@ -33,20 +33,26 @@ pub fn Sheet.is_near_frame(self, id: Size) -> Bool {
   @ground.centers[id].is_within(frame_reach + 2 * @widest)
 }
 
-// Adds a cell if there's room, and returns whether there was. Large cells ask for more room than
-// the ground's minimum, so that they're squeezed no harder than small ones.
+// Adds a cell if there's room, and returns whether there was.
 pub fn Sheet.add(edit self, at: Point, site: Site) -> Bool {
   claim @ground.least_width == old @ground.least_width
   claim @ground.centers == if result { old @ground.centers + [at] } else { old @ground.centers }
 
   for id in @ground.near(at, @widest) {
-    room = (site.width + @sites[id].width) / 2 * @squeeze / 100
+    room = room_between(site.width, @sites[id].width, @squeeze)
     if at.is_closer_than(room, @ground.centers[id]) { return false }
   }
 
   if not @ground.add(at) { return false }
   @sites.push(site)
   true
+}
+
+// Large cells ask for more room than the ground's minimum, so that they're squeezed no harder than
+// small ones. A hexagon's corners are 58% of its width from its center, and a small cell has to
+// keep farther off than that, or its patch would spread through the corners of a coarser one.
+fn room_between(a: Length, b: Length, squeeze: Squeeze) -> Length {
+  max((a + b) / 2 * squeeze / 100, max(a, b) * 60 / 100)
 }
 
 // Moves a cell, unless that would leave it or another with less than the minimum room.

@@ -1,0 +1,10 @@
+.slider {
+  display: grid;
+  grid-template-columns: var(--slider-columns, 4.2rem minmax(0, 1fr) 3.9rem);
+  align-items: center;
+  gap: 0.4rem;
+  font-weight: 400;
+}
+
+.slider input { width: 100%; min-width: 0; }
+.reading { color: var(--muted-foreground); font-variant-numeric: tabular-nums; text-align: right; white-space: nowrap; }
