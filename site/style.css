@@ -48,6 +48,19 @@ small { color: var(--muted-foreground); }
 .choice .segmented { display: flex; width: 100%; }
 .choice .segmented button { flex: 1; padding-inline: 0.2rem; }
 
+.start-number {
+  display: grid;
+  place-items: center;
+  place-content: center;
+  width: 24px;
+  height: 24px;
+  border-radius: 50%;
+  background: #fff8e6;
+  color: #2a1404;
+  font-size: 0.8rem;
+  font-weight: 700;
+}
+
 /* In a narrower window the panels scroll in one column, while the picture stays in sight. */
 @media (width < 68rem) {
   .workshop {

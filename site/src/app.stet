@@ -4,6 +4,7 @@ import ./studio
 import ./views/easel { Easel }
 import ./views/odd_cells { OddCells }
 import ./views/settings { CellSizes, Filling, Outlines }
+import ./views/start_list { StartList }
 import ./views/toolbar { Toolbar }
 
 type Shortcut = undo | redo
@@ -37,6 +38,7 @@ view Page() {
     </div>
     <div class="panel building">
       <Outlines/>
+      <StartList/>
       <CellSizes/>
     </div>
     <div class="panel finishing">

@@ -13,3 +13,6 @@ live sheets = seams.build(@plan)
 live mesh = Mesh.of(@sheets[seams.rounds])
 pub live comb = Comb(@mesh, @outline.corners())
 pub live stores = fill(@comb.whole + @comb.cut, @nest)
+
+// A start doesn't grow if an earlier one has left no room for its first cell.
+pub fn has_grown(start: Size) -> Bool { @sheets[0].sites.any(site => site.patch == start) }

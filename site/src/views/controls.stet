@@ -10,9 +10,16 @@ pub view Switch(label: Str, is_on: Bool, on.flip: Bool) {
 
 // `reading` is the amount in words, with its unit. However far the slider is dragged, that's one
 // step for Undo.
-pub view Slider(label: Str, reading: Str, amount: Int, on.slide: Int, ...input) {
+pub view Slider(
+  label: Str,
+  reading: Str,
+  amount: Int,
+  shows_label: Bool = true,
+  on.slide: Int,
+  ...input,
+) {
   <label class="slider">
-    <span>{label}</span>
+    if shows_label { <span>{label}</span> }
     <input
       type="range"
       aria-label={label}
