@@ -32,7 +32,7 @@
 }
 
 h1 { color: var(--gold); font-size: 1.6rem; font-weight: 500; line-height: 1.1; }
-h2 { color: var(--gold); font-size: 1.1rem; font-weight: 500; }
+h2 { color: var(--gold); font: 500 1.15rem/1.2 var(--font-heading); }
 small { color: var(--muted-foreground); }
 
 .stage { grid-area: stage; display: flex; flex-direction: column; gap: 0.6rem; padding: 1rem 0.25rem 0.75rem; }

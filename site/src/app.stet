@@ -1,17 +1,20 @@
 import widgets/shortcuts { Command }
+import widgets/toasts { ToastList }
 import widgets/tooltips { Tooltips }
 import ./studio
 import ./views/easel { Easel }
 import ./views/odd_cells { OddCells }
+import ./views/pins
 import ./views/settings { CellSizes, Filling, Outlines }
 import ./views/start_list { StartList }
 import ./views/toolbar { Toolbar }
 
-type Shortcut = undo | redo
+type Shortcut = undo | redo | cancel_drag
 
 const commands = [
   Command { id: Shortcut.undo, label: "Undo", keys: "mod+z" },
   Command { id: Shortcut.redo, label: "Redo", keys: "mod+shift+z" },
+  Command { id: Shortcut.cancel_drag, label: "Cancel the drag", keys: "escape" },
 ]
 
 var listener = shortcuts.Listener()
@@ -21,6 +24,7 @@ fn run_shortcut(key: KeyEvent) {
   match shortcut {
     :undo => studio.undo()
     :redo => studio.redo()
+    :cancel_drag => pins.cancel_drag()
   }
 }
 
@@ -46,5 +50,6 @@ view Page() {
       <Filling/>
     </div>
     <Tooltips/>
+    <ToastList/>
   </main>
 }

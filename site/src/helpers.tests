@@ -24,3 +24,24 @@ pub fn color_at(tab: BrowserTab, x: F64, y: F64) -> TestColor {
 pub fn census_of(tab: BrowserTab) -> List<Int> {
   tab.texts(css(".census dd")).map(text => text.to_int() else panic("a count isn't a number"))
 }
+
+pub fn point_at(tab: BrowserTab, x: F64, y: F64) {
+  (left, top) = pixel_of(tab, x, y)
+  tab.point_at(css(".easel"), left, top)
+}
+
+pub fn press_at(tab: BrowserTab, x: F64, y: F64) {
+  point_at(tab, x, y)
+  tab.pointer_down()
+}
+
+// Where a pin is, to the nearest millimeter.
+pub fn place_of(tab: BrowserTab, pin: Str) -> (F64, F64) {
+  (box, picture) = (tab.bounding_box(pin), tab.bounding_box(css("canvas")))
+  scale = 152.0 / picture.width
+  x = (box.x + box.width / 2.0 - picture.x) * scale - 76.0
+  y = (box.y + box.height / 2.0 - picture.y) * scale - 76.0
+  (x.round(), y.round())
+}
+
+pub fn tilts(tab: BrowserTab) -> List<Text> { tab.texts(css(".starts .reading")) }

@@ -1,9 +1,7 @@
-import test_tabs { BrowserTab, css }
-import ./helpers { census_of, open_finished }
+import test_tabs { css }
+import ./helpers { census_of, open_finished, tilts }
 
 with test_tabs
-
-fn tilts(tab: BrowserTab) -> List<Text> { tab.texts(css(".starts .reading")) }
 
 test "the start that's removed is the one that was asked for, and one start makes no odd cells" {
   tab = open_finished()

@@ -42,6 +42,8 @@ pub fn finish_gesture() {
   if before != @design { @history.record(before) }
 }
 
+pub fn cancel_gesture() { @design = @before_gesture.take() else return }
+
 pub fn undo() {
   finish_gesture()
   @history.undo(edit @design)

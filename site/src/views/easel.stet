@@ -3,6 +3,7 @@ import browser
 import ../hive
 import ../paint/picture
 import ../studio
+import ./pins { Pins }
 
 pub view Easel() {
   var pixels = 0
@@ -31,5 +32,6 @@ pub view Easel() {
       aria-label="A backlit honeycomb. Its outline is: {studio.design.outline.label}."
       on.mount={watch_size(element)}
     ></canvas>
+    <Pins/>
   </div>
 }

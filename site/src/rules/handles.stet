@@ -1,0 +1,37 @@
+// The things on the picture that can be taken hold of, and what moving each one does to a design.
+import ./design { Design }
+import ./plan { Spot, most_tilt }
+import ./point { Point, units_per_mm }
+
+// A lever stands up from a start's pin, and leans by its tilt.
+pub type Handle = pin(Size) | lever(Size) | nest
+
+// Follows a pointer that has gone `from` one place `to` another, since the design was `original`.
+pub fn drag(edit design: Design, original: Design, handle: Handle, from: Point, to: Point) {
+  (right, down) = (to.x - from.x, to.y - from.y)
+  match handle {
+    :pin(index) =>
+      design.plan.starts[index].at = shifted(original.plan.starts[index].at, right, down)
+    :nest => design.nest.at = shifted(original.nest.at, right, down)
+    :lever(index) => {
+      pin = design.plan.starts[index].at
+      lean = F64(to.x - pin.x).atan2(F64(pin.y - to.y)).to_degrees()
+      design.plan.starts[index].tilt = lean.round().to_int_clamped(-most_tilt, most_tilt)
+    }
+  }
+}
+
+// Follows an arrow key, by a millimeter or a degree.
+pub fn step(edit design: Design, handle: Handle, right: Int, down: Int) {
+  (x, y) = (right * units_per_mm, down * units_per_mm)
+  match handle {
+    :pin(index) => design.plan.starts[index].at = shifted(design.plan.starts[index].at, x, y)
+    :nest => design.nest.at = shifted(design.nest.at, x, y)
+    :lever(index) => {
+      tilt = design.plan.starts[index].tilt + right - down
+      design.plan.starts[index].tilt = tilt.clamp(-most_tilt, most_tilt)
+    }
+  }
+}
+
+fn shifted(spot: Spot, right: Int, down: Int) -> Spot { Spot(spot.x + right, spot.y + down) }
