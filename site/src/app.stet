@@ -5,6 +5,7 @@ import ./studio
 import ./views/easel { Easel }
 import ./views/odd_cells { OddCells }
 import ./views/pins
+import ./views/player { Player }
 import ./views/settings { CellSizes, Filling, Outlines }
 import ./views/start_list { StartList }
 import ./views/toolbar { Toolbar }
@@ -29,6 +30,8 @@ fn run_shortcut(key: KeyEvent) {
 }
 
 view Page() {
+  var shows_pins = true
+
   <main class="workshop dark" on.keydown={run_shortcut(event)}>
     <header>
       <hgroup>
@@ -38,7 +41,8 @@ view Page() {
       <Toolbar/>
     </header>
     <div class="stage">
-      <div class="picture-space"><Easel/></div>
+      <div class="picture-space"><Easel shows_pins={@shows_pins}/></div>
+      <Player shows_pins={edit @shows_pins}/>
     </div>
     <div class="panel building">
       <Outlines/>

@@ -1,8 +1,11 @@
 // What the page tests share. Places in the picture are in millimeters from the middle of the comb.
-import test_tabs { BrowserTab, TestColor, css, open_tab, wait }
+import test_tabs { BrowserTab, TestColor, css, open_blank_tab, wait }
 
+// Someone who has asked for less motion gets the finished comb at once.
 pub fn open_finished() -> BrowserTab {
-  tab = open_tab("/")
+  tab = open_blank_tab()
+  tab.set_reduced_motion(true)
+  tab.visit("/")
   let_it_paint()
   tab
 }

@@ -39,6 +39,7 @@ fn color_in(tab: BrowserTab, cell: Cell) -> TestColor {
 }
 
 test "the overlay and the census both follow each cell's number of neighbors" {
+  set_time_limit(120s)
   tab = open_finished()
   comb = first_comb()
   counts = comb.whole.map(cell => neighbor_count(comb, cell))

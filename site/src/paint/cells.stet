@@ -1,11 +1,11 @@
-// Paints the inside of one cell, as it looks with a lamp behind it. Each is drawn in its own
+// Paints one cell, as it looks with a lamp behind it. Its inside is drawn in the cell's own
 // coordinates, where its center is the origin and its walls are about 1 away.
 import browser
 import math { pi, tau }
 import ../rules/cell { Cell }
 import ../rules/design { Design, Honey }
 import ../rules/stores { Store }
-import ./pen { Color, Pen, fill_circle, glow }
+import ./pen { Color, Pen, add_polygon, fill_circle, glow }
 
 const wax = Color(45.0, 100.0, 70.0)
 const brood_cap = Color(24.0, 72.0, 24.0)
@@ -20,7 +20,22 @@ const pollens = [
 // How much of a cell's width is open. The rest is wall.
 const opening = 0.87
 
+// The walls are deep, so they're dark against the lamp, and only their top edges catch the light.
 // A cell opens out from its center as `growth` goes from 0 to 1.
+pub fn paint_walls(pen: Pen, cell: Cell, growth: F64) {
+  pen.save()
+  pen.transform(growth, 0, 0, growth, cell.center.x, cell.center.y)
+  pen.translate(-cell.center.x, -cell.center.y)
+  pen.begin_path()
+  add_polygon(pen, cell.corners)
+  pen.fill_style = "#7c3504"
+  pen.fill()
+  pen.stroke_style = "#e9a23b"
+  pen.line_width = 18
+  pen.stroke()
+  pen.restore()
+}
+
 pub fn paint_empty(pen: Pen, cell: Cell, growth: F64) {
   enter(pen, cell, growth)
   fill_opening(pen, cell, wax, 17.0)

@@ -3,6 +3,7 @@ import browser
 import ../rules/comb { Comb }
 import ../rules/design { Design }
 import ../rules/stores { Store }
+import ../rules/timeline { Progress, Stage }
 import ./cells
 import ./overlay
 import ./pen { Pen, add_polygon, glow }
@@ -10,7 +11,15 @@ import ./pen { Pen, add_polygon, glow }
 // The picture reaches this far left, right and up from the middle of the comb.
 pub const picture_reach = 7600.0
 
-pub fn paint(canvas: HTMLCanvasElement, pixels: Int, design: Design, comb: Comb, stores: [Store]) {
+// The large parts are shared, since there's a new scene for each frame.
+pub data Scene {
+  design: Design,
+  comb: Frozen<Comb>,
+  stores: Frozen<List<Store>>,
+  progress: Progress,
+}
+
+pub fn paint(canvas: HTMLCanvasElement, pixels: Int, scene: Scene) {
   pen = canvas.get_context("2d") else return
   canvas.width = pixels
   canvas.height = pixels
@@ -20,17 +29,19 @@ pub fn paint(canvas: HTMLCanvasElement, pixels: Int, design: Design, comb: Comb,
   pen.line_join = :round
 
   paint_backdrop(pen)
-  paint_halo(pen, comb, scale)
+  paint_halo(pen, scene, scale)
   pen.save()
-  trace_outline(pen, comb)
+  trace_outline(pen, scene.comb)
   pen.clip()
-  paint_walls(pen, stores)
-  for store in stores { cells.paint_store(pen, store, design, 1.0) }
+  paint_cells(pen, scene)
   paint_lamplight(pen)
-  if design.marks_odd_cells { overlay.mark_odd_cells(pen, comb.whole) }
-  if design.traces_lines { overlay.trace_meeting_lines(pen, comb.meeting_walls) }
+  if timeline.have_patches_met(scene.progress) {
+    if scene.design.marks_odd_cells { overlay.mark_odd_cells(pen, scene.comb.whole) }
+    if scene.design.traces_lines { overlay.trace_meeting_lines(pen, scene.comb.meeting_walls) }
+  }
+
   pen.restore()
-  paint_rim(pen, comb)
+  paint_rim(pen, scene.comb)
 }
 
 fn cover(pen: Pen) {
@@ -48,31 +59,25 @@ fn paint_backdrop(pen: Pen) {
 }
 
 // The light that spills around the comb. A shadow's blur is in pixels, whatever the pen's scale.
-fn paint_halo(pen: Pen, comb: Comb, scale: F64) {
+fn paint_halo(pen: Pen, scene: Scene, scale: F64) {
   pen.save()
-  trace_outline(pen, comb)
-  pen.shadow_color = "rgb(255 150 20 / 0.75)"
+  trace_outline(pen, scene.comb)
+  pen.shadow_color = "rgb(255 150 20 / {0.25 + 0.5 * Stage.grow.share_done(scene.progress)})"
   pen.shadow_blur = 1000.0 * scale
-  pen.fill_style = "#3a1a04"
+  pen.fill_style = "#261004"
   pen.fill()
   pen.restore()
 }
 
-// The walls are deep, so they're dark against the lamp, and only their top edges catch the light.
-fn paint_walls(pen: Pen, stores: [Store]) {
-  pen.fill_style = "#7c3504"
-  for store in stores {
-    pen.begin_path()
-    add_polygon(pen, store.cell.corners)
-    pen.fill()
-  }
-
-  pen.stroke_style = "#e9a23b"
-  pen.line_width = 18
-  for store in stores {
-    pen.begin_path()
-    add_polygon(pen, store.cell.corners)
-    pen.stroke()
+fn paint_cells(pen: Pen, scene: Scene) {
+  last_born = scene.stores.map(store => store.cell.site.born).max() else return
+  for store in scene.stores {
+    growth = Stage.grow.wave(scene.progress, store.cell.site.born / last_born)
+    fullness = Stage.fill.wave(scene.progress, store.order)
+    if growth == 0.0 { continue }
+    cells.paint_walls(pen, store.cell, growth)
+    if fullness < 1.0 { cells.paint_empty(pen, store.cell, growth) }
+    if fullness > 0.0 { cells.paint_store(pen, store, scene.design, fullness) }
   }
 }
 

@@ -2,20 +2,19 @@
 import browser
 import ../hive
 import ../paint/picture
+import ../playback
 import ../studio
 import ./pins { Pins }
 
-pub view Easel() {
+pub view Easel(shows_pins: Bool) {
   var pixels = 0
 
   task repaint {
-    restart on @pixels, studio.design
+    restart on @pixels, studio.design, playback.progress
 
     await next_draw()
     canvas = document.element("canvas#picture")
-    if @pixels > 0 {
-      picture.paint(canvas, @pixels, studio.design, hive.comb, hive.stores)
-    }
+    if @pixels > 0 { picture.paint(canvas, @pixels, hive.scene) }
   }
 
   fn watch_size(canvas: HTMLCanvasElement) {
@@ -32,6 +31,6 @@ pub view Easel() {
       aria-label="A backlit honeycomb. Its outline is: {studio.design.outline.label}."
       on.mount={watch_size(element)}
     ></canvas>
-    <Pins/>
+    if shows_pins { <Pins/> }
   </div>
 }

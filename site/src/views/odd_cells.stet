@@ -1,8 +1,15 @@
 import ../hive
 import ../paint/overlay
+import ../playback
 import ../rules/census { Shape }
+import ../rules/timeline
 import ../studio
 import ./controls { Switch }
+
+fn tally(shape: Shape) -> Text {
+  if not timeline.have_patches_met(playback.progress) { return "–" }
+  "{census.count(hive.comb.whole, shape)}"
+}
 
 pub view OddCells() {
   <section>
@@ -11,7 +18,7 @@ pub view OddCells() {
       for shape in [Shape.five, Shape.seven, Shape.six, Shape.rare] {
         <div>
           <dt>{shape.label}</dt>
-          <dd><Swatch shape={shape}/>"{census.count(hive.comb.whole, shape)}"</dd>
+          <dd><Swatch shape={shape}/>{tally(shape)}</dd>
         </div>
       }
     </dl>
