@@ -44,7 +44,8 @@ small { color: var(--muted-foreground); }
 .panel section { display: grid; grid-template-columns: minmax(0, 1fr); gap: 0.55rem; padding: 0.85rem 0; }
 .panel section + section { border-top: 1px solid var(--border); }
 
-.choice { display: grid; grid-template-columns: 4.2rem minmax(0, 1fr); align-items: center; gap: 0.4rem; font-weight: 400; }
+.choice { display: grid; grid-template-columns: 4.5rem minmax(0, 1fr); align-items: center; gap: 0.4rem; font-weight: 400; }
+.choice input { grid-column: auto; width: 100%; }
 .choice .segmented { display: flex; width: 100%; }
 .choice .segmented button { flex: 1; padding-inline: 0.2rem; }
 

@@ -3,6 +3,7 @@ import widgets/toasts { ToastList }
 import widgets/tooltips { Tooltips }
 import ./studio
 import ./views/easel { Easel }
+import ./views/lettering { Lettering }
 import ./views/odd_cells { OddCells }
 import ./views/pins
 import ./views/player { Player }
@@ -52,6 +53,7 @@ view Page() {
     <div class="panel finishing">
       <OddCells/>
       <Filling/>
+      <Lettering/>
     </div>
     <Tooltips/>
     <ToastList/>

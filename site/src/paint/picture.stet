@@ -5,11 +5,9 @@ import ../rules/design { Design }
 import ../rules/stores { Store }
 import ../rules/timeline { Progress, Stage }
 import ./cells
+import ./label { cover, picture_reach }
 import ./overlay
 import ./pen { Pen, add_polygon, glow }
-
-// The picture reaches this far left, right and up from the middle of the comb.
-pub const picture_reach = 7600.0
 
 // The large parts are shared, since there's a new scene for each frame.
 pub data Scene {
@@ -19,16 +17,17 @@ pub data Scene {
   progress: Progress,
 }
 
+// Sizing the canvas to be `pixels` wide also wipes it, and resets its pen.
 pub fn paint(canvas: HTMLCanvasElement, pixels: Int, scene: Scene) {
   pen = canvas.get_context("2d") else return
   canvas.width = pixels
-  canvas.height = pixels
+  canvas.height = (F64(pixels) * label.tallness(scene.design)).round()
   scale = F64(pixels) / (2.0 * picture_reach)
   pen.set_transform(scale, 0, 0, scale, scale * picture_reach, scale * picture_reach)
   pen.line_cap = :round
   pen.line_join = :round
 
-  paint_backdrop(pen)
+  label.paint_backdrop(pen, scene.design)
   paint_halo(pen, scene, scale)
   pen.save()
   trace_outline(pen, scene.comb)
@@ -42,10 +41,7 @@ pub fn paint(canvas: HTMLCanvasElement, pixels: Int, scene: Scene) {
 
   pen.restore()
   paint_rim(pen, scene.comb)
-}
-
-fn cover(pen: Pen) {
-  pen.fill_rect(-picture_reach, -picture_reach, 2.0 * picture_reach, 3.0 * picture_reach)
+  label.paint_lettering(pen, scene.design)
 }
 
 fn trace_outline(pen: Pen, comb: Comb) {
@@ -53,17 +49,12 @@ fn trace_outline(pen: Pen, comb: Comb) {
   add_polygon(pen, comb.outline)
 }
 
-fn paint_backdrop(pen: Pen) {
-  pen.fill_style = glow(pen, 0.0, 0.0, 12_000.0, ["#6b3406", "#452004", "#1f0f04", "#120903"])
-  cover(pen)
-}
-
 // The light that spills around the comb. A shadow's blur is in pixels, whatever the pen's scale.
 fn paint_halo(pen: Pen, scene: Scene, scale: F64) {
   pen.save()
   trace_outline(pen, scene.comb)
   pen.shadow_color = "rgb(255 150 20 / {0.25 + 0.5 * Stage.grow.share_done(scene.progress)})"
-  pen.shadow_blur = 1000.0 * scale
+  pen.shadow_blur = if scene.design.backdrop == :clear { 0.0 } else { 1000.0 * scale }
   pen.fill_style = "#261004"
   pen.fill()
   pen.restore()

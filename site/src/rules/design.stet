@@ -10,6 +10,15 @@ pub table Honey | label: Str | hue: F64 | lightness: F64 {
   heather       | "Heather"  | 28.0     | 44.0
 }
 
+pub table Backdrop | label: Str {
+  dark             | "Dark"
+  paper            | "Paper"
+  clear            | "Clear"
+}
+
+pub const longest_line = 60
+pub type Line = Text where it.char_count() <= longest_line
+
 pub data Design {
   plan: Plan,
   outline: Outline = :hexagon,
@@ -17,4 +26,24 @@ pub data Design {
   honey: Honey = :clover,
   marks_odd_cells: Bool = true,
   traces_lines: Bool = false,
+  backdrop: Backdrop = :dark,
+  title: Line = "",
+  subtitle: Line = "",
 }
+
+// A name for the saved picture, without the punctuation that a file system might refuse.
+pub fn file_name(title: Str) -> Text {
+  var plain = ""
+  for letter in title.lower_ascii().chars {
+    plain.push_char(if letter is 'a'..='z' | '0'..='9' or Int(letter) > 127 { letter } else { ' ' })
+  }
+
+  if plain.is_blank() {
+    "honeycomb.png"
+  } else {
+    "{plain.words().list().join("-").first_bytes(100)}.png"
+  }
+}
+
+expect file_name(" ../? ") == "honeycomb.png"
+expect file_name("Miel d'été, 2027") == "miel-d-été-2027.png"

@@ -1,6 +1,6 @@
 .slider {
   display: grid;
-  grid-template-columns: var(--slider-columns, 4.2rem minmax(0, 1fr) 3.9rem);
+  grid-template-columns: var(--slider-columns, 4.5rem minmax(0, 1fr) 3.6rem);
   align-items: center;
   gap: 0.4rem;
   font-weight: 400;

@@ -1,7 +1,7 @@
 .easel {
   position: relative;
-  width: min(100cqw, 100cqh);
-  aspect-ratio: 1;
+  width: min(100cqw, 100cqh / var(--tallness));
+  aspect-ratio: 1 / var(--tallness);
   user-select: none;
 }
 
@@ -12,3 +12,5 @@ canvas {
   border-radius: 12px;
   box-shadow: 0 0 0 1px var(--border);
 }
+
+.see-through canvas { background: repeating-conic-gradient(#f2efe9 0 25%, #dcd8d0 0 50%) 0 0 / 20px 20px; }

@@ -1,6 +1,7 @@
 // The canvas, which is painted again whenever the picture or its size on the screen changes.
 import browser
 import ../hive
+import ../paint/label
 import ../paint/picture
 import ../playback
 import ../studio
@@ -24,7 +25,11 @@ pub view Easel(shows_pins: Bool) {
     }).observe(canvas)
   }
 
-  <div class="easel">
+  <div
+    class="easel"
+    class.see-through={studio.design.backdrop == :clear}
+    style.--tallness={label.tallness(studio.design)}
+  >
     <canvas
       id="picture"
       role="img"

@@ -4,7 +4,7 @@ import icons { Icon }
 import page
 import widgets/toasts
 import ../hive
-import ../paint/picture { picture_reach }
+import ../paint/label { picture_reach }
 import ../rules/design { Design }
 import ../rules/handles { Handle }
 import ../rules/plan { Spot, most_starts }

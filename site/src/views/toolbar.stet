@@ -1,5 +1,26 @@
+import browser
 import icons { Icon }
+import widgets/toasts
+import ../hive
+import ../paint/picture
+import ../rules/design { file_name }
 import ../studio
+
+// That's 20 cm across, when it's printed at 300 dots to the inch.
+const saved_pixels = 2400
+
+action save_picture() {
+  skip if running
+
+  name = file_name(studio.design.title)
+  canvas = document.create_element("canvas")
+  picture.paint(canvas, saved_pixels, hive.scene)
+  if await canvas.blob("image/png") is some(blob) {
+    Files.download(File([blob], name, type: "image/png"))
+  } else {
+    toasts.show("This browser couldn't make the picture.", kind: :error)
+  }
+}
 
 pub view Toolbar() {
   <div class="row">
@@ -22,6 +43,9 @@ pub view Toolbar() {
       on.click={studio.redo()}
     >
       <Icon name={icons.redo_2}/>
+    </button>
+    <button class="primary" aria-busy={save_picture.running} on.click={save_picture()}>
+      <Icon name={icons.download}/>"Save picture"
     </button>
   </div>
 }

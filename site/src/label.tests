@@ -1,0 +1,61 @@
+import test_tabs { BrowserTab, TestFile, wait }
+import ./helpers { color_at, let_it_paint, open_finished, place_of }
+
+with test_tabs
+
+// How many of the whole millimeters along a stretch of the name's line have bright ink on them.
+fn inked(tab: BrowserTab, from: Int, to: Int) -> Int {
+  let_it_paint()
+  List.filled_by(to - from, i => color_at(tab, F64(from + i), 83.0)).count(color => color.r > 150)
+}
+
+test "a name is lettered under the comb, and a long one still fits" {
+  tab = open_finished()
+  tab.type("Name", "MMM")
+  expect inked(tab, -15, 15) > 3 and inked(tab, 25, 45) == 0
+  expect place_of(tab, "Start 3") == (3.0, 33.0)
+  tab.paste("Name", "M".repeat(17))
+  expect inked(tab, 45, 64) > 1 and inked(tab, 66, 75) == 0
+}
+
+test "a name is undone all at once" {
+  tab = open_finished()
+  tab.type("Name", "Oak")
+  tab.click("Undo")
+  expect tab.value("Name") == "" and tab.is_disabled("Undo")
+}
+
+test "the backdrop can be paper, or clear around a solid comb" {
+  tab = open_finished()
+  tab.click("Paper")
+  let_it_paint()
+  expect color_at(tab, -70.0, -70.0).g > 220
+  tab.click("Clear")
+  let_it_paint()
+  expect color_at(tab, -58.0, 0.0).a == 0 and color_at(tab, -54.0, 0.0).a == 255
+}
+
+fn save(tab: BrowserTab) -> TestFile {
+  count = tab.downloads().size
+  tab.click("Save picture")
+
+  // The browser encodes it in real time, which one long wait on the page's clock would skip past.
+  while tab.downloads().size == count { wait(10ms) }
+  tab.downloads()[count]
+}
+
+// A PNG's header has its width and its height.
+fn size_of(file: TestFile) -> (Int, Int)? {
+  (Int(try file.body.be32(16)), Int(try file.body.be32(20)))
+}
+
+test "the picture is saved as a large PNG, under the label's name" {
+  set_time_limit(120s)
+  tab = open_finished()
+  bare = save(tab)
+  expect bare.name == "honeycomb.png" and size_of(bare) == (2400, 2400)
+  expect bare.body.size > 1_000_000
+  tab.type("Name", "Ann/Bo  7")
+  lettered = save(tab)
+  expect lettered.name == "ann-bo-7.png" and size_of(lettered) == (2400, 2760)
+}
