@@ -3,6 +3,7 @@ import widgets/toasts { ToastList }
 import widgets/tooltips { Tooltips }
 import ./studio
 import ./views/easel { Easel }
+import ./views/gallery { Gallery }
 import ./views/lettering { Lettering }
 import ./views/odd_cells { OddCells }
 import ./views/pins
@@ -46,6 +47,7 @@ view Page() {
       <Player shows_pins={edit @shows_pins}/>
     </div>
     <div class="panel building">
+      <Gallery/>
       <Outlines/>
       <StartList/>
       <CellSizes/>

@@ -1,5 +1,5 @@
 import test_tabs
-import ./helpers { color_at, open_finished }
+import ./helpers { census_of, color_at, open_finished, tilts }
 
 with test_tabs
 
@@ -7,4 +7,30 @@ test "the page shows a bright comb on a dark ground" {
   tab = open_finished()
   expect color_at(tab, -31.0, -19.0).r > 230
   expect color_at(tab, -72.0, -72.0).r < 50
+}
+
+test "an example replaces the comb, keeps the label, and can be undone" {
+  tab = open_finished()
+  tab.type("Name", "Oak")
+  tab.type("Progress", "0")
+  tab.click("Two halves")
+  expect tilts(tab) == ["-10°", "10°"] and tab.attribute("Heart", "aria-pressed") == "true"
+  expect tab.value("Name") == "Oak" and tab.value("Progress") == "1000"
+  tab.click("Undo")
+  expect tilts(tab) == ["-14°", "8°", "26°"] and tab.value("Name") == "Oak"
+}
+
+test "each surprise is different" {
+  tab = open_finished()
+  tab.click("Surprise")
+  first = tilts(tab)
+  tab.click("Surprise")
+  expect tilts(tab) != first
+}
+
+test "an island has as many fives as sevens, as Euler's formula says it must" {
+  tab = open_finished()
+  tab.click("Island")
+  [fives, sevens, _, 0] = census_of(tab) else panic("the island has a rarer shape")
+  expect fives == sevens and fives > 10
 }

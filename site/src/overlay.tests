@@ -2,9 +2,9 @@ import test_tabs { BrowserTab, TestColor }
 import ./helpers { census_of, color_at, let_it_paint, open_finished }
 import ./rules/cell { Cell }
 import ./rules/comb { Comb }
+import ./rules/examples { Example }
 import ./rules/mesh { Mesh }
 import ./rules/outline { Outline }
-import ./rules/plan { Plan, Spot, Start }
 import ./rules/polygon
 import ./rules/seams
 
@@ -14,14 +14,7 @@ const teal = TestColor { r: 15, g: 127, b: 140, a: 255 }
 const plum = TestColor { r: 142, g: 42, b: 110, a: 255 }
 
 fn first_comb() -> Comb {
-  plan = Plan {
-    starts: [
-      Start { at: Spot(-3100, -1900), tilt: -14 },
-      Start { at: Spot(3000, -2500), tilt: 8, size: :drone },
-      Start { at: Spot(300, 3300), tilt: 26 },
-    ],
-  }
-
+  plan = Example.three_ways.design().plan
   Comb(Mesh.of(seams.build(plan)[seams.rounds]), Outline.hexagon.corners())
 }
 

@@ -5,7 +5,11 @@ const milliseconds_in_all = 7500.0
 
 fn prefers_stillness() -> Bool { Window.matches_media("(prefers-reduced-motion: reduce)") }
 
-var position = if prefers_stillness() { F64(timeline.end) } else { 0.0 }
+fn first_position() -> F64 {
+  if prefers_stillness() { F64(timeline.end) } else { 0.0 }
+}
+
+var position = first_position()
 pub var is_playing = not prefers_stillness()
 pub live progress: Progress = @position.to_int_clamped(0, timeline.end)
 
@@ -27,6 +31,12 @@ task advance {
 pub fn play_or_pause() {
   if @progress == timeline.end { @position = 0.0 }
   @is_playing = not @is_playing
+}
+
+// Shows a new comb from its beginning.
+pub fn restart() {
+  @position = first_position()
+  @is_playing = not prefers_stillness()
 }
 
 pub fn stop_at(moment: Progress) {

@@ -1,17 +1,9 @@
 // The design that's being worked on. Every change to it goes through here.
 import extra/undo { History }
 import ./rules/design { Design }
-import ./rules/plan { Plan, Spot, Start }
+import ./rules/examples { Example }
 
-pub var design = Design {
-  plan: Plan {
-    starts: [
-      Start { at: Spot(-3100, -1900), tilt: -14 },
-      Start { at: Spot(3000, -2500), tilt: 8, size: :drone },
-      Start { at: Spot(300, 3300), tilt: 26 },
-    ],
-  },
-}
+pub var design = Example.three_ways.design()
 
 var history = History<Design>.new()
 

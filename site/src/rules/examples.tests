@@ -1,0 +1,16 @@
+import ./census
+import ./comb { Comb }
+import ./mesh { Mesh }
+import ./seams
+
+fn expect_worth_seeing(design: Design) {
+  comb = Comb(Mesh.of(seams.build(design.plan)[seams.rounds]), design.outline.corners())
+  expect census.odd_cells(comb.whole).size >= 6
+  expect Set.of(comb.whole.map(cell => cell.site.patch)).size == design.plan.starts.size
+}
+
+test "every example shows all its patches, and some odd cells" {
+  for example in Example.all { expect_worth_seeing(example.design()) }
+}
+
+test "so does every surprise" (seed: u32) { expect_worth_seeing(surprise(seed)) }
