@@ -1,3 +1,4 @@
+import site
 import widgets/shortcuts { Command }
 import widgets/toasts { ToastList }
 import widgets/tooltips { Tooltips }
@@ -11,6 +12,8 @@ import ./views/player { Player }
 import ./views/settings { CellSizes, Filling, Outlines }
 import ./views/start_list { StartList }
 import ./views/toolbar { Toolbar }
+
+const config = site.Config { wasm: ["site/src/rules/builder"] }
 
 type Shortcut = undo | redo | cancel_drag
 

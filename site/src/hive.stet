@@ -1,9 +1,7 @@
 // The comb that the design gives. Each stage is worked out again only when its own inputs change.
 import ./paint/picture { Scene }
 import ./playback
-import ./rules/comb { Comb }
-import ./rules/mesh { Mesh }
-import ./rules/seams
+import ./rules/builder
 import ./rules/stores { fill }
 import ./rules/timeline
 import ./studio
@@ -13,9 +11,8 @@ live outline = studio.design.outline
 live nest = studio.design.nest
 live round = timeline.round_at(playback.progress)
 
-live sheets = seams.build(@plan)
-live mesh = Mesh.of(@sheets[@round])
-pub live comb = Frozen.of(Comb(@mesh, @outline.corners()))
+live built = builder.build(@plan, @outline, @round)
+pub live comb = Frozen.of(@built.comb)
 live stores = Frozen.of(fill(@comb.whole + @comb.cut, @nest))
 
 pub live scene = Scene {
@@ -25,5 +22,4 @@ pub live scene = Scene {
   progress: playback.progress,
 }
 
-// A start doesn't grow if an earlier one has left no room for its first cell.
-pub fn has_grown(start: Size) -> Bool { @sheets[0].sites.any(site => site.patch == start) }
+pub fn has_grown(start: Size) -> Bool { @built.has_grown[start] }

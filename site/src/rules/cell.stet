@@ -11,20 +11,23 @@ pub fn Side.reversed(self) -> Side { Side { from: @to, to: @from } }
 // Every outline fits in the frame, so the inner walls include all that a picture can show.
 pub fn Side.is_inner(self) -> Bool { @from.is_within(frame_reach) or @to.is_within(frame_reach) }
 
-pub type Cell {
-  pub readonly site: Site,
-  pub readonly center: Point,
-  pub readonly corners: List<Point>,
-  pub readonly sides: List<Side>,
-}
-  // The sides that are counted are just those of the closed shape that's drawn.
-  claim @sides.size == @corners.size
-  claim every i, side in @sides {
-    side.from == @corners[i] and side.to == @corners[if i + 1 < @corners.size { i + 1 } else { 0 }]
+pub data Cell { site: Site, center: Point, corners: List<Point>, sides: List<Side> }
+  where run_around(sides, corners)
+
+// The sides that are counted are just those of the closed shape that's drawn.
+fn run_around(sides: [Side], corners: [Point]) -> Bool {
+  if sides.size != corners.size { return false }
+  for i, side in sides {
+    if side.from != corners[i] or side.to != corners[if i + 1 < corners.size { i + 1 } else { 0 }] {
+      return false
+    }
   }
 
+  true
+}
+
 pub fn Cell.new(site: Site, center: Point, take corners: List<Point>) -> Cell {
-  claim result.corners == corners
+  claim result.corners == corners and run_around(result.sides, corners)
 
   sides = List.filled_by(corners.size, i => Side {
     from: corners[i],

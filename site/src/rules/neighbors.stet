@@ -1,6 +1,6 @@
 // Finds the cells that share a wall with a cell. They're its neighbors in the Delaunay
 // triangulation, where three cells meet if the circle through their centers has no other in it.
-import ./point { Length, Point, turn }
+import ./point { Point, turn }
 import ./sheet { Sheet }
 import ./triangle { Triangle }
 
@@ -9,14 +9,12 @@ pub data Ring { neighbors: List<Size> = [], triangles: List<Triangle> = [] }
 
 pub fn Ring.corners(self) -> List<Point> { @triangles.map(triangle => triangle.corner()) }
 
-// How far to search, as a percentage of the widest cell. The first is nearly always enough.
-const searches = [170, 300, 600]
-
 // Returns none for a cell on the sheet's open edge, which isn't surrounded.
 pub fn ring_around(sheet: Sheet, id: Size) -> Ring? {
   center = sheet.ground.centers[id]
-  for percent in searches {
-    reach: Length = sheet.widest * percent / 100
+
+  // The first search is enough for a cell that's nearly regular.
+  for reach in [sheet.sites[id].width * 3 / 2, sheet.widest * 2, sheet.widest * 6] {
     ring = wrap(sheet.ground.centers, id, sheet.ground.near(center, reach)) else continue
 
     // A circle that pokes out of the search could have a center in it that wasn't found.

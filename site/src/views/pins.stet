@@ -79,7 +79,12 @@ fn add_start(at: Point) {
 }
 
 pub view Pins() {
-  <div class="pins" on.click={if event.target_is_self { add_start(place_of(event)) }}>
+  // The keyboard's way to do what a click does is the button "Add a start".
+  <div
+    class="pins"
+    role="presentation"
+    on.click={if event.target_is_self { add_start(place_of(event)) }}
+  >
     <Placed at={studio.design.nest.at}>
       <Knob
         handle={:nest}
