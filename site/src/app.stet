@@ -13,7 +13,7 @@ import ./views/settings { CellSizes, Filling, Outlines }
 import ./views/start_list { StartList }
 import ./views/toolbar { Toolbar }
 
-const config = site.Config { wasm: ["site/src/rules/builder"] }
+const config = site.Config { base: "./", wasm: ["site/src/rules/builder"] }
 
 type Shortcut = undo | redo | cancel_drag
 

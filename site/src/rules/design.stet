@@ -1,4 +1,5 @@
 // A design is all that a person chooses. The same design always gives the same picture.
+import json { Json }
 import ./outline { Outline }
 import ./plan { Plan }
 import ./stores { Nest }
@@ -10,11 +11,15 @@ pub table Honey | label: Str | hue: F64 | lightness: F64 {
   heather       | "Heather"  | 28.0     | 44.0
 }
 
+pub Honey is Json
+
 pub table Backdrop | label: Str {
   dark             | "Dark"
   paper            | "Paper"
   clear            | "Clear"
 }
+
+pub Backdrop is Json
 
 pub const longest_line = 60
 pub type Line = Text where it.char_count() <= longest_line
@@ -30,6 +35,8 @@ pub data Design {
   title: Line = "",
   subtitle: Line = "",
 }
+
+pub Design is Json
 
 // A name for the saved picture, without the punctuation that a file system might refuse.
 pub fn file_name(title: Str) -> Text {

@@ -1,4 +1,5 @@
 // The shapes that a comb can be cut to.
+import json { Json }
 import math { tau }
 import ./plan { frame_reach }
 import ./point { Point, units_per_mm }
@@ -13,6 +14,8 @@ pub table Outline | label: Str {
   wild            | "Wild"
   frame           | "Frame"
 }
+
+pub Outline is Json
 
 // The outline as a polygon, clockwise.
 pub fn Outline.corners(self) -> List<Point> {

@@ -1,4 +1,5 @@
 // A plan is everything that decides where the walls go.
+import json { Json }
 import ./point { Length, Point, units_per_mm }
 
 // The comb is cut from a square frame, which reaches this far from its middle.
@@ -16,8 +17,10 @@ pub type DroneWidth = Int where 650 <= it <= 1000
 // How far a cell may be squeezed to fit, as a percentage of its full width.
 pub type Squeeze = Int where 60 <= it <= 85
 
-pub data Spot { x: InFrame, y: InFrame }
 pub type InFrame = Int where -frame_reach <= it <= frame_reach
+
+pub data Spot { x: InFrame, y: InFrame }
+pub Spot is Json
 
 // The place in the frame that's nearest to these coordinates.
 pub fn Spot.new(x: Int, y: Int) -> Spot {
@@ -31,7 +34,11 @@ pub table CellSize | label: Str {
   drone            | "Drone"
 }
 
+pub CellSize is Json
+
 pub data Start { at: Spot, tilt: Tilt = 0, size: CellSize = :worker }
+pub Start is Json
+
 pub type Starts = List<Start> where 1 <= it.size <= most_starts
 
 pub data Plan {
@@ -40,6 +47,8 @@ pub data Plan {
   drone_width: DroneWidth = 690,
   squeeze: Squeeze = 70,
 }
+
+pub Plan is Json
 
 pub fn Plan.width(self, size: CellSize) -> Length {
   match size {

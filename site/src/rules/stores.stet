@@ -1,4 +1,5 @@
 // Bees keep their brood in the middle of the nest, pollen around it, and honey beyond that.
+import json { Json }
 import ./cell { Cell }
 import ./plan { Spot }
 import ./point { Point }
@@ -10,6 +11,7 @@ pub type BroodShare = Int where 0 <= it <= 60
 pub type PollenShare = Int where 0 <= it <= 40
 
 pub data Nest { at: Spot = Spot(0, 1500), brood: BroodShare = 14, pollen: PollenShare = 10 }
+pub Nest is Json
 
 pub data Store {
   cell: Cell,

@@ -4,6 +4,7 @@ import widgets/toasts
 import ../hive
 import ../paint/picture
 import ../rules/design { file_name }
+import ../rules/link
 import ../studio
 
 // That's 20 cm across, when it's printed at 300 dots to the inch.
@@ -19,6 +20,17 @@ action save_picture() {
     Files.download(File([blob], name, type: "image/png"))
   } else {
     toasts.show("This browser couldn't make the picture.", kind: :error)
+  }
+}
+
+action copy_link() {
+  skip if running
+
+  address = "{window.location.origin}{window.location.pathname}?comb={link.encode(studio.design)}"
+  if await Clipboard.write(address) {
+    toasts.show("Copied a link that grows this same comb.", kind: :success)
+  } else {
+    toasts.show("This browser wouldn't copy the link.", kind: :error)
   }
 }
 
@@ -44,6 +56,7 @@ pub view Toolbar() {
     >
       <Icon name={icons.redo_2}/>
     </button>
+    <button class="ghost" on.click={copy_link()}><Icon name={icons.link}/>"Copy link"</button>
     <button class="primary" aria-busy={save_picture.running} on.click={save_picture()}>
       <Icon name={icons.download}/>"Save picture"
     </button>

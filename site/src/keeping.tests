@@ -1,0 +1,69 @@
+import test_tabs { BrowserTab }
+import ./helpers { census_of, open_finished, tilts }
+
+with test_tabs
+
+fn copy_link(tab: BrowserTab) -> Text {
+  tab.click("Copy link")
+  link = tab.copied() else panic("nothing was copied")
+  "/?" + (link.cut('?').1 else panic("the link has no design"))
+}
+
+test "the design is still there after a reload, even in the middle of typing" {
+  tab = open_finished()
+  tab.click("Two halves")
+  tab.type("Name", "Oak")
+  tab.reload()
+  expect tilts(tab) == ["-10°", "10°"] and tab.value("Name") == "Oak"
+  tab.click("Island")
+  tab.click("Undo")
+  tab.reload()
+  expect tilts(tab) == ["-10°", "10°"]
+}
+
+test "a link shows the same comb, and replaces one's own only when it's edited" {
+  tab = open_finished()
+  tab.click("Hanging")
+  (link, census) = (copy_link(tab), census_of(tab))
+  tab.click("Two halves")
+
+  tab.visit(link)
+  expect census_of(tab) == census
+  tab.click("Wild")
+  tab.visit("/")
+  expect tilts(tab) == ["-10°", "10°"]
+
+  tab.visit(link)
+  tab.click("Remove start 1")
+  tab.reload()
+  expect tilts(tab) == ["-8°", "20°"]
+}
+
+test "Undo goes back from a link to one's own design" {
+  tab = open_finished()
+  link = copy_link(tab)
+  tab.click("Two halves")
+  tab.visit(link)
+  tab.click("Jar")
+  tab.click("Undo")
+  tab.click("Undo")
+  expect tilts(tab) == ["-10°", "10°"]
+}
+
+test "a link that was cut short says so, and leaves one's own design" {
+  tab = open_finished()
+  link = copy_link(tab)
+  tab.click("Two halves")
+  tab.visit(link.first_bytes(60))
+  expect tab.is_visible("That link is damaged, so its comb can't be shown.")
+  expect tilts(tab) == ["-10°", "10°"]
+}
+
+test "the page works when what's stored is damaged, or nothing more can be stored" {
+  tab = open_finished()
+  tab.store(:local, "design", `{"plan":{"starts":[]}}`)
+  tab.reload()
+  tab.set_storage_full(true)
+  tab.click("Remove start 1")
+  expect tilts(tab) == ["8°", "26°"]
+}

@@ -1,0 +1,24 @@
+// A design as a piece of text that can go in a link.
+import codec
+import json
+import ./design { Design }
+
+pub fn encode(design: Design) -> Text { codec.base64_url(json.encode(design)) }
+
+// Returns none unless it's a whole design that's within every limit.
+pub fn decode(code: Str) -> Design? {
+  bytes = try codec.from_base64_exact(code, codec.base64_url_safe)
+  json.try_decode<Design>(try bytes.utf8())
+}
+
+test "a link gives back the design that it was made from" (design: Design) {
+  expect decode(encode(design)) == design
+}
+
+test "a link that has been edited past the limits is refused" {
+  start = `{"at":{"x":0,"y":0}}`
+  for (starts, width, is_read) in [(start, 400, true), (start, 1, false), ("", 400, false)] {
+    text = `{"plan":{"starts":[` + starts + `],"worker_width":` + "{width}" + `}}`
+    expect (decode(codec.base64_url(text)) is not none) == is_read
+  }
+}
