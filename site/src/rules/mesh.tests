@@ -36,7 +36,7 @@ fn expect_tiling(mesh: Mesh) {
 }
 
 // A person counts the same sides as the overlay if each is long enough to see, and each corner
-// bends. A few corners are nearly flat in the moment before the first round of relaxing.
+// bends. A few corners are flat, or even dented, until relaxing has evened them out.
 fn expect_plain_sides(cell: Cell, plan: Plan, round: Size) {
   for i, side in cell.sides {
     next = cell.sides[(i + 1) % cell.sides.size]
@@ -44,7 +44,7 @@ fn expect_plain_sides(cell: Cell, plan: Plan, round: Size) {
     bend = F64(turn(side.from, side.to, next.to)) / (length * next_length)
     expect turn(cell.center, side.from, side.to) > 0
     expect length >= 0.1 * F64(plan.least_width())
-    if round > 0 { expect bend >= (5.0).to_radians().sin() }
+    if round == seams.rounds { expect bend >= (10.0).to_radians().sin() }
   }
 }
 
