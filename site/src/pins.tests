@@ -120,3 +120,13 @@ test "a start that's dropped on another is said to have no room" {
   expect tab.texts(css(".starts .warning"))
     == ["Start 2 has no room for a cell. Move it away from the others."]
 }
+
+test "a pin that was deleted in the middle of its drag isn't still held when Undo brings it back" {
+  tab = open_finished()
+  press_at(tab, 3.0, 33.0)
+  tab.press("delete")
+  tab.pointer_up()
+  tab.click("Undo")
+  point_at(tab, 5.0, 33.0)
+  expect place_of(tab, "Start 3") == (3.0, 33.0)
+}

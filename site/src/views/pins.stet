@@ -36,9 +36,6 @@ fn grab(handle: Handle, event: PointerEvent) {
 fn follow(event: PointerEvent) {
   held = @grip else return
   if held.pointer != event.id { return }
-
-  // Undo or Delete can take a start away in the middle of a drag.
-  if held.original.plan.starts.size != studio.design.plan.starts.size { return }
   to = place_of(event)
   studio.adjust(it => handles.drag(edit it, held.original, held.handle, held.from, to))
 }
@@ -79,6 +76,13 @@ fn add_start(at: Point) {
 }
 
 pub view Pins() {
+  // Undo or Delete can take a pin away in the middle of a drag, which then never hears of its end.
+  task end_orphaned_drag {
+    restart on studio.design.plan.starts.size
+
+    @grip = none
+  }
+
   // The keyboard's way to do what a click does is the button "Add a start".
   <div
     class="pins"
