@@ -1,4 +1,4 @@
-import test_tabs
+import test_tabs { css }
 import ./helpers { census_of, color_at, open_finished, tilts }
 
 with test_tabs
@@ -33,4 +33,19 @@ test "an island has as many fives as sevens, as Euler's formula says it must" {
   tab.click("Island")
   [fives, sevens, _, 0] = census_of(tab) else panic("the island has a rarer shape")
   expect fives == sevens and fives > 10
+}
+
+test "on a phone nothing spills sideways, and the picture stays in sight of the last control" {
+  tab = open_finished()
+  tab.resize(360, 740)
+  tab.click("Paper")
+  expect not tab.overflows_horizontally(css("html"))
+  picture = tab.bounding_box(css("canvas"))
+  expect picture.y >= 0.0 and picture.width > 280.0
+  expect not picture.overlaps(tab.bounding_box("Paper"))
+}
+
+test "aimless use breaks nothing" {
+  set_time_limit(120s)
+  open_finished().run_random_steps(60)
 }

@@ -74,3 +74,17 @@ test "the meeting lines are traced only when they're asked for" {
   let_it_paint()
   expect middles.all(((x, y)) => color_at(tab, x, y).b > 200)
 }
+
+// In any typeface, a 5 has a bowl at its lower right, where a 7 has nothing.
+test "the fives and the sevens have their own numerals" {
+  tab = open_finished()
+  tab.resize(1600, 1200)
+  let_it_paint()
+  for cell in first_comb().whole.filter(cell => cell.corners.size is 5 | 7) {
+    middle = polygon.centroid(cell.corners)
+    has_bowl = [55, 75, 95].any(
+      right => color_at(tab, F64(middle.x + right) / 100.0, F64(middle.y + 50) / 100.0).g > 200
+    )
+    expect has_bowl == (cell.corners.size == 5)
+  }
+}
