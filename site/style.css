@@ -35,19 +35,40 @@ h1 { color: var(--gold); font-size: 1.6rem; font-weight: 500; line-height: 1.1; 
 h2 { color: var(--gold); font: 500 1.15rem/1.2 var(--font-heading); }
 small { color: var(--muted-foreground); }
 
-.stage { grid-area: stage; display: flex; flex-direction: column; gap: 0.6rem; padding: 1rem 0.25rem 0.75rem; }
+.stage {
+  grid-area: stage;
+  display: flex;
+  flex-direction: column;
+  gap: 0.6rem;
+  padding: 1rem 0.25rem 0.75rem;
+}
+
 .picture-space { flex: 1; display: grid; place-items: center; container-type: size; }
 
 .building { grid-area: building; }
 .finishing { grid-area: finishing; }
 .panel { position: relative; overflow-y: auto; padding: 0 1.1rem; scrollbar-width: thin; }
-.panel section { display: grid; grid-template-columns: minmax(0, 1fr); gap: 0.55rem; padding: 0.85rem 0; }
+
+.panel section {
+  display: grid;
+  grid-template-columns: minmax(0, 1fr);
+  gap: 0.55rem;
+  padding: 0.85rem 0;
+}
+
 .panel section + section { border-top: 1px solid var(--border); }
 
-.choice { display: grid; grid-template-columns: 4.5rem minmax(0, 1fr); align-items: center; gap: 0.4rem; font-weight: 400; }
+.choice {
+  display: grid;
+  grid-template-columns: 4.5rem minmax(0, 1fr);
+  align-items: center;
+  gap: 0.4rem;
+  font-weight: 400;
+}
+
 .choice input { grid-column: auto; width: 100%; }
 .choice .segmented { display: flex; width: 100%; }
-.choice .segmented button { flex: 1; padding-inline: 0.2rem; }
+.choice .segmented button { flex: 1; padding-inline: 0.2rem; height: auto; }
 
 .start-number {
   display: grid;
@@ -73,11 +94,19 @@ small { color: var(--muted-foreground); }
   }
 
   .stage { position: sticky; top: 0; height: calc(100dvh - 4.5rem); padding-left: 1rem; }
+  .finishing section { border-top: 1px solid var(--border); }
 }
 
 @media (width < 42rem) {
   .workshop { display: block; }
-  .stage { z-index: 1; height: min(100vw + 5rem, 56svh); padding: 0.5rem 0.75rem; background: var(--background); border-bottom: 1px solid var(--border); }
+
+  .stage {
+    z-index: 1;
+    height: min(100vw + 5rem, 56svh);
+    padding: 0.5rem 0.75rem;
+    background: var(--background);
+    border-bottom: 1px solid var(--border);
+  }
+
   .panel * { scroll-margin-top: 58svh; }
-  .finishing { border-top: 1px solid var(--border); }
 }

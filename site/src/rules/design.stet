@@ -6,9 +6,9 @@ import ./stores { Nest }
 
 // The hue and the lightness are those of the honey with the lamp behind it.
 pub table Honey | label: Str | hue: F64 | lightness: F64 {
-  acacia        | "Acacia"   | 44.0     | 58.0
+  acacia        | "Acacia"   | 43.0     | 58.0
   clover        | "Clover"   | 37.0     | 51.0
-  heather       | "Heather"  | 28.0     | 44.0
+  heather       | "Heather"  | 33.0     | 44.0
 }
 
 pub Honey is Json

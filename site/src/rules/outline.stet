@@ -29,11 +29,7 @@ pub fn Outline.corners(self) -> List<Point> {
       (0, -35), (0, -35), (12, -58), (46, -60), (66, -36), (61, -2), (32, 32), (0, 60), (0, 60),
     ])
     :drop => mirrored([(0, -65), (0, -65), (16, -42), (44, -12), (53, 20), (43, 52), (16, 65)])
-    :skep => mirrored([
-      (13, -60), (24, -50), (24, -50), (37, -47), (41, -32), (41, -32), (52, -27), (52, -11),
-      (52, -11), (61, -4), (57, 12), (57, 12), (65, 22), (59, 35), (59, 35), (65, 44), (62, 58),
-      (50, 58),
-    ])
+    :skep => skep()
     :jar => mirrored([
       (32, -63), (39, -63), (39, -51), (33, -50), (33, -50), (33, -43), (52, -34), (57, -6),
       (56, 30), (49, 63), (28, 63),
@@ -50,6 +46,18 @@ fn circle() -> List<Point> {
     angle = tau * F64(i) / F64(corners)
     Point.nearest(radius * angle.cos(), radius * angle.sin())
   })
+}
+
+// A straw hive is a dome of coils, and each one bulges out between the seams above and below it.
+fn skep() -> List<Point> {
+  seams = [(18, -54), (35, -42), (46, -28), (53, -12), (57, 5), (59, 22), (59, 40), (58, 58)]
+  var guides: List<(Int, Int)> = [(13, -61)]
+  for i in 1..seams.size {
+    (above, below) = (seams[i - 1], seams[i])
+    guides += [above, above, ((above.0 + below.0) / 2 + 3, above.1 + 1), (below.0 + 3, below.1 - 4)]
+  }
+
+  mirrored(guides + [(58, 58), (50, 58)])
 }
 
 // A smooth shape from the guide points of its right half, which are in millimeters. The curve

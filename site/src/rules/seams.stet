@@ -2,7 +2,6 @@
 import ./growth { grow }
 import ./neighbors { ring_around }
 import ./plan { Plan }
-import ./point { Point }
 import ./polygon
 import ./sheet { Sheet, Site }
 

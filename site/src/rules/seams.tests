@@ -1,4 +1,5 @@
 import ./plan { Spot, Start }
+import ./point { Point }
 
 const two_patches = Plan {
   starts: [Start { at: Spot(-3000, 0) }, Start { at: Spot(3000, 0), tilt: 21 }],

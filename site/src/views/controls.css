@@ -6,5 +6,18 @@
   font-weight: 400;
 }
 
-.slider input { grid-column: auto; height: 1.75rem; min-height: 0; margin-block: -0.125rem; width: 100%; min-width: 0; }
-.reading { color: var(--muted-foreground); font-variant-numeric: tabular-nums; text-align: right; white-space: nowrap; }
+.slider input {
+  grid-column: auto;
+  height: 1.75rem;
+  min-height: 0;
+  margin-block: -0.125rem;
+  width: 100%;
+  min-width: 0;
+}
+
+.reading {
+  color: var(--muted-foreground);
+  font-variant-numeric: tabular-nums;
+  text-align: right;
+  white-space: nowrap;
+}

@@ -13,4 +13,6 @@ canvas {
   box-shadow: 0 0 0 1px var(--border);
 }
 
-.see-through canvas { background: repeating-conic-gradient(#f2efe9 0 25%, #dcd8d0 0 50%) 0 0 / 20px 20px; }
+.see-through canvas {
+  background: repeating-conic-gradient(#f2efe9 0 25%, #dcd8d0 0 50%) 0 0 / 20px 20px;
+}

@@ -19,7 +19,13 @@ button::after { content: ""; position: absolute; inset: -8px; border-radius: 50%
 button:active { cursor: grabbing; }
 button:focus-visible { outline: 3px solid white; outline-offset: 2px; }
 
-.nest { width: 26px; height: 26px; background: #2a1404; color: var(--gold); box-shadow: 0 0 0 2px #fff8e6; }
+.nest {
+  width: 26px;
+  height: 26px;
+  background: #2a1404;
+  color: var(--gold);
+  box-shadow: 0 0 0 2px #fff8e6;
+}
 
 .lever {
   position: absolute;
@@ -32,4 +38,11 @@ button:focus-visible { outline: 3px solid white; outline-offset: 2px; }
   pointer-events: none;
 }
 
-.lever button { left: 50%; width: 11px; height: 11px; background: #fff8e6; cursor: ew-resize; pointer-events: auto; }
+.lever button {
+  left: 50%;
+  width: 11px;
+  height: 11px;
+  background: #fff8e6;
+  cursor: ew-resize;
+  pointer-events: auto;
+}

@@ -8,5 +8,12 @@ li {
   gap: 0.1rem 0.35rem;
 }
 
-select { height: 1.75rem; min-height: 0; padding-block: 0; padding-left: 0.45rem; font-size: 0.78rem; }
+select {
+  height: 1.75rem;
+  min-height: 0;
+  padding-block: 0;
+  padding-left: 0.45rem;
+  font-size: 0.78rem;
+}
+
 small { grid-column: 1 / -1; color: var(--gold); }
