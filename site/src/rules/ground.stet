@@ -50,8 +50,6 @@ pub fn Ground.near(self, at: Point, reach: Length) -> List<Size> {
 
   var found = List<Size>()
   for row in lane(at.y - reach)..=lane(at.y + reach) {
-    invariant @has_found(found, at, reach, row, 0)
-
     for column in lane(at.x - reach)..=lane(at.x + reach) {
       invariant @has_found(found, at, reach, row, column)
 
