@@ -1,4 +1,4 @@
-import test_tabs { BrowserTab, TestColor }
+import test_tabs { BrowserTab, TestColor, css }
 import ./helpers { census_of, color_at, let_it_paint, open_finished }
 import ./rules/cell { Cell }
 import ./rules/comb { Comb }
@@ -37,6 +37,7 @@ test "the overlay and the census both follow each cell's number of neighbors" {
   comb = first_comb()
   counts = comb.whole.map(cell => neighbor_count(comb, cell))
   expect counts.count(n => n == 5) > 5
+  expect tab.texts(css(".census dt")) == ["Five sides", "Seven sides", "Six sides", "Rarer shapes"]
   expect census_of(tab) == [
     counts.count(n => n == 5),
     counts.count(n => n == 7),
@@ -47,6 +48,14 @@ test "the overlay and the census both follow each cell's number of neighbors" {
     color = color_in(tab, cell)
     expect (color == teal, color == plum) == (counts[i] == 5, counts[i] == 7)
   }
+}
+
+test "an odd cell that the outline cuts isn't marked" {
+  tab = open_finished()
+  comb = first_comb()
+  cut = comb.cut.filter(cell => cell.corners.size != 6 and comb.contains(cell.center))
+  expect not cut.is_empty()
+  for cell in cut { expect not [teal, plum].has(color_in(tab, cell)) }
 }
 
 test "without the overlay the odd cells are golden too, and are still counted" {

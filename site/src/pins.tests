@@ -52,6 +52,7 @@ test "a lever points at the pointer, as far as 30 degrees" {
   tab.pointer_down()
   point_at(tab, 3.0 - 18.2, 33.0 - 50.0)
   expect tilts(tab) == ["-14°", "8°", "-20°"]
+  expect place_of(tab, "Lever of start 3") == (0.0, 24.0)
   point_at(tab, 50.0, 33.0)
   tab.pointer_up()
   expect tilts(tab) == ["-14°", "8°", "30°"]

@@ -1,4 +1,4 @@
-import test_tabs { BrowserTab, css, open_tab, wait }
+import test_tabs { BrowserTab, TestColor, css, open_tab, wait }
 import ./helpers { census_of, color_at, let_it_paint, open_finished, press_at, tilts }
 
 with test_tabs
@@ -39,6 +39,20 @@ test "cells appear at the starts first, and aren't counted until the patches hav
   expect tab.texts(css(".census dd")) == ["–", "–", "–", "–"]
   scrub(tab, 650)
   expect census_of(tab) == finished
+}
+
+// The colors at each millimeter of a line that runs 14 mm to the right.
+fn strip(tab: BrowserTab, x: F64, y: F64) -> List<TestColor> {
+  List.filled_by(14, i => color_at(tab, x + F64(i), y))
+}
+
+test "relaxing moves the walls on a meeting line, and leaves those in a patch alone" {
+  tab = open_finished()
+  scrub(tab, 450)
+  (on_line, in_patch) = (strip(tab, -6.0, -22.0), strip(tab, -45.0, -19.0))
+  scrub(tab, 650)
+  expect strip(tab, -6.0, -22.0) != on_line
+  expect strip(tab, -45.0, -19.0) == in_patch
 }
 
 test "the nest is filled before the honey" {
