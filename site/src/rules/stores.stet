@@ -25,13 +25,52 @@ pub fn fill(cells: [Cell], nest: Nest) -> List<Store> {
   claim result.size == cells.size
   claim every i in 1..result.size { Int(result[i - 1].content) <= Int(result[i].content) }
 
-  outward =
-    cells.map(cell => (remoteness(cell.center, nest.at.point()), cell)).sorted_by(entry => entry.0)
-  List.filled_by(outward.size, rank => Store {
-    cell: outward[rank].1,
-    content: content_at(rank, cells.size, nest),
-    order: F64(rank) / F64(cells.size),
-  })
+  // No cell is filled twice, and none is left out.
+  claim is_permutation(result.map(store => store.cell), cells)
+
+  // Each content gets its share, rounded down where its band ends.
+  claim result.count(store => store.content == :brood) == cells.size * nest.brood / 100
+  claim result.count(store => store.content != :honey)
+    == cells.size * (nest.brood + nest.pollen) / 100
+
+  claim every i in 1..result.size {
+    remoteness(result[i - 1].cell.center, nest.at.point())
+      <= remoteness(result[i].cell.center, nest.at.point())
+  }
+
+  outward = outward_from(nest.at.point(), cells)
+  var stores = List<Store>()
+  for rank, entry in outward {
+    invariant identical(stores.map(store => store.cell), outward[..rank].map(each => each.1))
+    invariant stores.count(store => store.content == :brood)
+      == min(rank, cells.size * nest.brood / 100)
+    invariant stores.count(store => store.content != :honey)
+      == min(rank, cells.size * (nest.brood + nest.pollen) / 100)
+    invariant every i, store in stores { store.content == content_at(i, cells.size, nest) }
+
+    stores.push(Store {
+      cell: entry.1,
+      content: content_at(rank, cells.size, nest),
+      order: F64(rank) / F64(cells.size),
+    })
+  }
+
+  stores
+}
+
+// The cells, each with its remoteness from the nest, nearest first.
+fn outward_from(nest: Point, cells: [Cell]) -> List<(Int, Cell)> {
+  claim result.size == cells.size and is_permutation(result.map(entry => entry.1), cells)
+  claim every entry in result { entry.0 == remoteness(entry.1.center, nest) }
+  claim every i in 1..result.size { result[i - 1].0 <= result[i].0 }
+
+  var entries = cells.map(cell => (remoteness(cell.center, nest), cell))
+  spec unsorted = entries
+  entries.sort_by(entry => entry.0)
+  proof permutation_map(entries, unsorted, entry => entry.1)
+  prove identical(unsorted.map(entry => entry.1), cells)
+  proof permutation_all(entries, unsorted, entry => entry.0 == remoteness(entry.1.center, nest))
+  entries
 }
 
 fn content_at(rank: Int, total: Size, nest: Nest) -> Content {

@@ -23,3 +23,21 @@ test "with no brood or pollen, it's all honey" {
 }
 
 expect fill([], Nest {}).is_empty()
+
+// The claims order the cells by `remoteness`, so this holds that to plain distance. A nest is 15%
+// flatter than a circle, and its bands are ragged by 6 mm.
+test "no cell is filled before one that's much nearer to the nest" (
+  places: List<Spot>,
+  nest: Nest,
+) {
+  cells = places.map(place => Cell(Site { patch: 0, width: 540, born: 0.0 }, place.point(), []))
+  stores = fill(cells + row, nest)
+  distances = stores.map(store => store.cell.center.distance(nest.at.point()))
+  for later, store in stores {
+    expect 0.0 <= store.order < 1.0
+    for earlier in 0..later {
+      expect 0.85 * distances[earlier] <= distances[later] + 601.0
+      expect stores[earlier].order < store.order
+    }
+  }
+}
