@@ -59,6 +59,7 @@ fn room_between(a: Length, b: Length, squeeze: Squeeze) -> Length {
 pub fn Sheet.nudge(edit self, id: Size, to: Point) {
   require id < @sites.size
   claim @ground.least_width == old @ground.least_width and @sites.size == old @sites.size
+  claim identical(@sites, old @sites)
   claim every other, center in old @ground.centers {
     other == id or @ground.centers[other] == center
   }
