@@ -3,8 +3,7 @@ import ./helpers { census_of, color_at, let_it_paint, open_finished }
 import ./rules/cell { Cell }
 import ./rules/comb { Comb }
 import ./rules/examples { Example }
-import ./rules/mesh { Mesh }
-import ./rules/outline { Outline }
+import ./rules/builder
 import ./rules/polygon
 import ./rules/seams
 
@@ -14,8 +13,7 @@ const teal = TestColor { r: 15, g: 127, b: 140, a: 255 }
 const plum = TestColor { r: 142, g: 42, b: 110, a: 255 }
 
 fn first_comb() -> Comb {
-  plan = Example.three_ways.design().plan
-  Comb(Mesh.of(seams.build(plan)[seams.rounds]), Outline.hexagon.corners())
+  builder.build(Example.three_ways.design().plan, :hexagon, seams.rounds).comb
 }
 
 // This counts the cells around one, so it doesn't rest on the page's own count of its sides.

@@ -16,5 +16,6 @@ export fn build(plan: Plan, outline: Outline, round: Size) -> Built {
   sheet = seams.build(plan)[round]
   has_grown =
     List.filled_by(plan.starts.size, start => sheet.sites.any(site => site.patch == start))
-  Built { comb: Comb(Mesh.of(sheet), outline.corners()), has_grown }
+  mesh = Mesh.of(sheet) else panic("the cells' walls don't match up")
+  Built { comb: Comb(mesh, outline.corners()), has_grown }
 }

@@ -27,6 +27,7 @@ fn run_around(sides: [Side], corners: [Point]) -> Bool {
 }
 
 pub fn Cell.new(site: Site, center: Point, take corners: List<Point>) -> Cell {
+  claim result.center == center
   claim result.corners == corners and run_around(result.sides, corners)
 
   sides = List.filled_by(corners.size, i => Side {

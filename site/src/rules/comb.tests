@@ -1,10 +1,11 @@
+import ./helpers { mesh_of }
 import ./census { Shape }
 import ./outline { Outline }
 import ./plan { Plan, Spot, Start }
 import ./seams
 
 fn comb_of(starts: [Start], outline: [Point]) -> Comb {
-  Comb(Mesh.of(seams.build(Plan { starts, worker_width: 600 })[seams.rounds]), outline)
+  Comb(mesh_of(seams.build(Plan { starts, worker_width: 600 })[seams.rounds]), outline)
 }
 
 fn square(reach: Int) -> List<Point> {
@@ -46,7 +47,7 @@ test "the census agrees with a count of the cells that touch each cell" (
   plan: Plan,
   outline: Outline,
 ) {
-  comb = Comb(Mesh.of(seams.build(plan)[seams.rounds]), outline.corners())
+  comb = Comb(mesh_of(seams.build(plan)[seams.rounds]), outline.corners())
   var cells_at = Map<Point, List<Point>>()
   for cell in comb.whole + comb.cut {
     for corner in cell.corners { cells_at.get_or_insert(corner, []).push(cell.center) }

@@ -1,10 +1,10 @@
+import ./helpers { mesh_of }
 import ./census
 import ./comb { Comb }
-import ./mesh { Mesh }
 import ./seams
 
 fn expect_worth_seeing(design: Design) {
-  comb = Comb(Mesh.of(seams.build(design.plan)[seams.rounds]), design.outline.corners())
+  comb = Comb(mesh_of(seams.build(design.plan)[seams.rounds]), design.outline.corners())
   expect census.odd_cells(comb.whole).size >= 6
   expect Set.of(comb.whole.map(cell => cell.site.patch)).size == design.plan.starts.size
 }

@@ -3,6 +3,7 @@
 import ./cell { Cell, Side }
 import ./neighbors { ring_around }
 import ./plan { frame_reach }
+import ./point { Length }
 import ./sheet { Sheet }
 
 pub type Mesh { pub readonly cells: List<Cell>, owners: Map<Side, Size> }
@@ -10,6 +11,8 @@ pub type Mesh { pub readonly cells: List<Cell>, owners: Map<Side, Size> }
   claim every id, cell in @cells {
     every side in cell.sides { has_two_owners_if_inner(@cells, id, side) }
   }
+  // That rule isn't kept just by having no walls.
+  claim @cells.any(cell => cell.sides.any(side => side.is_inner()))
   claim are_owners(@owners, @cells)
 
 spec fn has_two_owners_if_inner(cells: [Cell], id: Int, side: Side) -> Bool {
@@ -28,24 +31,71 @@ spec fn are_owners(owners: Map<Side, Size>, cells: [Cell]) -> Bool {
   }) and every side, id in owners { id < cells.size and cells[id].sides.has(side) }
 }
 
-// Raises the walls of all the cells that reach into the frame.
-pub fn Mesh.of(sheet: Sheet) -> Mesh {
+// Raises the walls of all the cells that reach into the frame. Returns none if a cell in the frame
+// isn't surrounded, or if the cells don't fit together.
+pub fn Mesh.of(sheet: Sheet) -> Mesh? {
+  claim if result is some(mesh) { are_raised_from(sheet, mesh.cells) }
+
+  join(try raise_cells(sheet))
+}
+
+// Each center in the frame has its cell, no cell is made up, and none is there twice.
+pub spec fn are_raised_from(sheet: Sheet, cells: [Cell]) -> Bool {
+  (every center in sheet.ground.centers {
+    if center.is_within(frame_reach) {
+      any cell in cells { cell.center == center }
+    }
+  })
+    and (every cell in cells { sheet.ground.centers.has(cell.center) })
+    and are_apart(cells, sheet.ground.least_width)
+}
+
+pub spec fn are_apart(cells: [Cell], least_width: Length) -> Bool {
+  every i, a in cells {
+    every j, b in cells { i == j or not a.center.is_closer_than(least_width, b.center) }
+  }
+}
+
+fn raise_cells(sheet: Sheet) -> List<Cell>? {
+  claim if result is some(raised) { are_raised_from(sheet, raised) }
+
   var cells = List<Cell>()
   for id, center in sheet.ground.centers {
+    invariant every earlier in 0..id {
+      if sheet.ground.centers[earlier].is_within(frame_reach) {
+        any cell in cells { cell.center == sheet.ground.centers[earlier] }
+      }
+    }
+
+    invariant every cell in cells {
+      any earlier in 0..id { sheet.ground.centers[earlier] == cell.center }
+    }
+
+    invariant are_apart(cells, sheet.ground.least_width)
+
     if not sheet.is_near_frame(id) { continue }
-    corners = (ring_around(sheet, id) else continue).corners()
-    if corners.any(corner => corner.is_within(frame_reach)) {
+    is_in_frame = center.is_within(frame_reach)
+    ring = ring_around(sheet, id) else {
+      if is_in_frame { return none }
+
+      // If this one reaches into the frame, `join` finds a wall there with only one cell.
+      continue
+    }
+
+    corners = ring.corners()
+    if is_in_frame or corners.any(corner => corner.is_within(frame_reach)) {
       cells.push(Cell(sheet.sites[id], center, corners))
     }
   }
 
-  join(cells) else panic("the cells' walls don't match up")
+  cells
 }
 
-// Returns none if some inner wall doesn't have exactly one cell on each face.
+// Returns none unless there are inner walls, and each has exactly one cell on each face.
 fn join(take cells: List<Cell>) -> Mesh? {
   claim if result is some(mesh) { identical(mesh.cells, cells) }
 
+  if not cells.any(cell => cell.sides.any(side => side.is_inner())) { return none }
   owners = try find_owners(cells)
   for id, cell in cells {
     if not cell.sides.all(side => is_matched(cells, owners, id, side)) { return none }

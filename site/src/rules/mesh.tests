@@ -1,4 +1,5 @@
 import random
+import ./helpers { mesh_of }
 import ./plan { CellSize, Plan, Spot, Start }
 import ./point { Point, turn }
 import ./polygon
@@ -20,6 +21,34 @@ test "cells join only if each inner wall has one on each face" {
 
   mesh = join([first, second, third]) else panic("the wedges didn't join")
   expect mesh.meeting_walls() == [first.sides[0], second.sides[2]]
+}
+
+test "no cells, or cells with no inner wall, aren't a mesh" {
+  expect join([]) is none
+  expect join([cell_of(0, [])]) is none
+  expect join([cell_of(0, [(7000, 0), (8000, 0), (8000, 900)])]) is none
+}
+
+// The cells of one patch that are closer than `reach` to its start.
+fn patch_within(reach: Length) -> Sheet {
+  plan = Plan { starts: [Start { at: Spot(0, 0) }] }
+  grown = seams.build(plan)[0]
+  var sheet = Sheet(plan)
+  for id in grown.ground.near(Point(0, 0), reach) {
+    expect sheet.add(grown.ground.centers[id], grown.sites[id])
+  }
+
+  sheet
+}
+
+test "a sheet that stops short of the frame is refused, and no cell is quietly left out" {
+  // The cells on the edge of these have no ring, and the first has no cells at all.
+  for reach in [0, 1, 600, 3000, 9000] { expect Mesh.of(patch_within(reach)) is none }
+  expect raise_cells(patch_within(3000)) is none
+
+  sheet = patch_within(10_500)
+  centers = mesh_of(sheet).cells.map(cell => cell.center)
+  expect sheet.ground.centers.all(center => centers.has(center) or not center.is_within(6500))
 }
 
 // Each of these checks a rule of the brief against the shapes that are drawn, and nothing else.
@@ -83,7 +112,7 @@ fn near_meeting_lines(mesh: Mesh) -> List<Bool> {
 // The centers of the cells that are away from the lines as the patches first met. Relaxing can
 // shift a line by a cell, so it isn't measured again afterward.
 fn away_from_meeting_lines(sheet: Sheet) -> Set<Point> {
-  mesh = Mesh.of(sheet)
+  mesh = mesh_of(sheet)
   is_near_line = near_meeting_lines(mesh)
   var centers = Set<Point>()
   for id, cell in mesh.cells {
@@ -100,7 +129,7 @@ fn away_from_meeting_lines(sheet: Sheet) -> Set<Point> {
 // Returns how many cells were far enough from a meeting line to be checked for being regular.
 fn expect_rules(plan: Plan, round: Size) -> Int {
   sheets = seams.build(plan)
-  mesh = Mesh.of(sheets[round])
+  mesh = mesh_of(sheets[round])
   expect_tiling(mesh)
   for cell in mesh.cells {
     expect_plain_sides(cell, plan, round)
@@ -125,7 +154,7 @@ test "one patch is regular all over" {
     ],
   }
 
-  expect expect_rules(plan, seams.rounds) == Mesh.of(seams.build(plan)[0]).cells.size
+  expect expect_rules(plan, seams.rounds) == mesh_of(seams.build(plan)[0]).cells.size
 }
 
 test "patches that mirror each other, so that corners tie, keep the rules" {
