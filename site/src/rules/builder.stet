@@ -1,9 +1,10 @@
 // The whole way from a plan to a comb. The page runs this as Wasm, so that it keeps up with a drag.
-import ./comb { Comb }
-import ./mesh { Mesh }
+import ./comb { Comb, has_two_cells_to_a_wall, is_cut_from }
+import ./mesh { Mesh, are_apart }
 import ./outline { Outline }
 import ./plan { Plan }
 import ./seams
+import ./sheet { Sheet }
 
 pub data Built {
   comb: Comb,
@@ -13,9 +14,30 @@ pub data Built {
 
 // The comb as it is after some rounds of relaxing.
 export fn build(plan: Plan, outline: Outline, round: Size) -> Built {
+  require round <= seams.rounds
+  claim keeps_the_rules(result.comb, plan)
+  claim is_built_from(seams.build(plan)[round], outline, result)
+  claim result.has_grown.size == plan.starts.size
+
   sheet = seams.build(plan)[round]
   has_grown =
     List.filled_by(plan.starts.size, start => sheet.sites.any(site => site.patch == start))
   mesh = Mesh.of(sheet) else panic("the cells' walls don't match up")
   Built { comb: Comb(mesh, outline.corners()), has_grown }
+}
+
+// The rules about walls and room, for the cells that are drawn.
+spec fn keeps_the_rules(comb: Comb, plan: Plan) -> Bool {
+  has_two_cells_to_a_wall(comb.whole + comb.cut, comb.outline)
+    and are_apart(comb.whole + comb.cut, plan.worker_width * plan.squeeze / 100)
+}
+
+// It's the comb that was asked for, so what's proved of the sheet holds for the picture too.
+spec fn is_built_from(sheet: Sheet, outline: Outline, built: Built) -> Bool {
+  built.comb.outline == outline.corners()
+    and Mesh.of(sheet) is some(mesh)
+    and is_cut_from(mesh.cells, built.comb.whole + built.comb.cut, outline.corners())
+    and every start, has_grown in built.has_grown {
+      has_grown == any site in sheet.sites { site.patch == start }
+    }
 }

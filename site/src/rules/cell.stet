@@ -38,4 +38,12 @@ pub fn Cell.new(site: Site, center: Point, take corners: List<Point>) -> Cell {
   Cell { site, center, corners, sides }
 }
 
+pub spec fn Cell.has_wall(self, wall: Side) -> Bool {
+  @sides.has(wall) or @sides.has(wall.reversed())
+}
+
+pub proof fn Cell.has_ends_of(self, wall: Side) {
+  claim if @has_wall(wall) { @corners.has(wall.from) and @corners.has(wall.to) }
+}
+
 pub fn Cell.contains(self, point: Point) -> Bool { polygon.contains(@corners, point) }

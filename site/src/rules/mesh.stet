@@ -20,9 +20,38 @@ spec fn has_two_owners_if_inner(cells: [Cell], id: Int, side: Side) -> Bool {
 }
 
 spec fn are_only_owners(cells: [Cell], wall: Side, first: Int, second: Int) -> Bool {
-  first != second and every id, cell in cells {
-    (cell.sides.has(wall) or cell.sides.has(wall.reversed())) == (id == first or id == second)
+  first != second
+    and every id, cell in cells { cell.has_wall(wall) == (id == first or id == second) }
+}
+
+// The same rule, as a count.
+pub proof fn Mesh.counts_two_to_a_wall(self) {
+  claim every cell in @cells {
+    every side in cell.sides {
+      if side.is_inner() { @cells.count(other => other.has_wall(side)) == 2 }
+    }
   }
+
+  prove every wall: Side {
+    every first in 0..@cells.size {
+      every second in 0..@cells.size {
+        if are_only_owners(@cells, wall, first, second) {
+          @cells.count(cell => cell.has_wall(wall)) == 2
+        }
+      }
+    }
+  } by {
+    count_owners(@cells, wall, first, second)
+  }
+}
+
+proof fn count_owners(cells: [Cell], wall: Side, first: Int, second: Int) {
+  claim if are_only_owners(cells, wall, first, second) {
+    cells.count(cell => cell.has_wall(wall))
+      == Int(0 <= first < cells.size) + Int(0 <= second < cells.size)
+  }
+
+  if cells.size > 0 { count_owners(cells[..cells.size - 1], wall, first, second) }
 }
 
 spec fn are_owners(owners: Map<Side, Size>, cells: [Cell]) -> Bool {
