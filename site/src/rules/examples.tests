@@ -1,10 +1,9 @@
-import ./helpers { mesh_of }
+import ./builder
 import ./census
-import ./comb { Comb }
 import ./seams
 
 fn expect_worth_seeing(design: Design) {
-  comb = Comb(mesh_of(seams.build(design.plan)[seams.rounds]), design.outline.corners())
+  comb = builder.build(design.plan, design.outline, seams.rounds).comb
   expect census.odd_cells(comb.whole).size >= 6
   expect Set.of(comb.whole.map(cell => cell.site.patch)).size == design.plan.starts.size
 }

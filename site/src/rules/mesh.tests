@@ -1,5 +1,5 @@
 import random
-import ./helpers { mesh_of }
+import ./helpers { mesh_of, scattered_plan }
 import ./plan { CellSize, Plan, Spot, Start }
 import ./point { Point, turn }
 import ./polygon
@@ -175,22 +175,8 @@ test "any plan keeps the rules" (plan: Plan, round: u8) {
   _ = expect_rules(plan, round % (seams.rounds + 1))
 }
 
-// Generated plans lean toward the ends of their ranges, so these spread over the rest.
 test "scattered and huddled starts keep the rules" (seed: u32) {
   var rng = random.new(seed)
-  reach = if rng.chance(0.3) { 900 } else { 6500 }
-  starts = List.filled_by(rng.between(2, 8), _ => Start {
-    at: Spot(rng.between(-reach, reach), rng.between(-reach, reach)),
-    tilt: rng.between(-30, 30),
-    size: if rng.chance(0.4) { :drone } else { :worker },
-  })
-
-  plan = Plan {
-    starts,
-    worker_width: rng.between(400, 650),
-    drone_width: rng.between(650, 1000),
-    squeeze: rng.between(60, 85),
-  }
-
+  plan = scattered_plan(edit rng)
   _ = expect_rules(plan, if rng.chance(0.3) { 0 } else { seams.rounds })
 }
