@@ -1,7 +1,9 @@
 // What the rules' tests share.
 import random
+import ./cell { Cell }
 import ./mesh { Mesh }
 import ./plan { Plan, Spot, Start }
+import ./point { turn }
 import ./sheet { Sheet }
 
 pub fn mesh_of(sheet: Sheet) -> Mesh { Mesh.of(sheet) else panic("the walls don't match up") }
@@ -21,4 +23,24 @@ pub fn scattered_plan(edit rng: random.Rng) -> Plan {
     drone_width: rng.between(650, 1000),
     squeeze: rng.between(60, 85),
   }
+}
+
+// The narrowest gap that a cell could pass through, as calipers would measure it. One of their jaws
+// then lies along two of its corners.
+pub fn narrowest_width(cell: Cell) -> F64 {
+  var widths = List<F64>()
+  for i, a in cell.corners {
+    for b in cell.corners[..i] {
+      var low = 0, high = 0
+      for corner in cell.corners {
+        height = turn(a, b, corner)
+        low = min(low, height)
+        high = max(high, height)
+      }
+
+      widths.push(F64(high - low) / a.distance(b))
+    }
+  }
+
+  widths.min() else panic("a cell has no sides")
 }

@@ -1,6 +1,6 @@
 import random
-import ./helpers { mesh_of, scattered_plan }
-import ./plan { CellSize, Plan, Spot, Start }
+import ./helpers { mesh_of, narrowest_width, scattered_plan }
+import ./plan { CellSize, Plan, Spot, Start, Tilt }
 import ./point { Point, turn }
 import ./polygon
 import ./seams
@@ -68,20 +68,30 @@ fn expect_tiling(mesh: Mesh) {
 // bends. A few corners are flat, or even dented, until relaxing has evened them out.
 fn expect_plain_sides(cell: Cell, plan: Plan, round: Size) {
   for i, side in cell.sides {
-    next = cell.sides[(i + 1) % cell.sides.size]
-    (length, next_length) = (side.from.distance(side.to), next.from.distance(next.to))
-    bend = F64(turn(side.from, side.to, next.to)) / (length * next_length)
     expect turn(cell.center, side.from, side.to) > 0
-    expect length >= 0.1 * F64(plan.least_width())
-    if round == seams.rounds { expect bend >= (10.0).to_radians().sin() }
+    expect side.from.distance(side.to) >= 0.1 * F64(plan.least_width())
+    if round == seams.rounds { expect bend_after(cell, i) >= (10.0).to_radians().sin() }
   }
+}
+
+// The sine of the turn from one side to the next.
+fn bend_after(cell: Cell, index: Int) -> F64 {
+  (side, next) = (cell.sides[index], cell.sides[(index + 1) % cell.sides.size])
+  F64(turn(side.from, side.to, next.to))
+    / (side.from.distance(side.to) * next.from.distance(next.to))
 }
 
 fn expect_minimum_size(cell: Cell, plan: Plan) {
   area = F64(cell.sides.sum(side => turn(cell.center, side.from, side.to))) / 2.0
   radius = F64(plan.worker_width * plan.squeeze) / 200.0
   expect area >= 3.1416 * radius * radius
+
+  // Walls halfway between the centers would leave the whole minimum. But `Triangle.corner` draws
+  // them in, by a twelfth where four cells stand in a square.
+  expect narrowest_width(cell) >= 0.9 * 2.0 * radius
 }
+
+expect narrowest_width(cell_of(0, [(0, 0), (400, 0), (0, 300)])) == 240.0
 
 fn expect_regular(cell: Cell, plan: Plan) {
   start = plan.starts[cell.site.patch]
@@ -169,6 +179,64 @@ test "patches that mirror each other, so that corners tie, keep the rules" {
 test "two starts with just enough room between them keep the rules" {
   starts = [Start { at: Spot(0, 0) }, Start { at: Spot(0, -240), tilt: 1 }]
   expect expect_rules(Plan { starts, worker_width: 400, squeeze: 60 }, each(1, seams.rounds)) > 400
+}
+
+fn start(x: Int, y: Int, tilt: Tilt, size: CellSize = :worker) -> Start {
+  Start { at: Spot(x, y), tilt, size }
+}
+
+test "the narrowest cells that are known are under the minimum, but by less than a tenth" {
+  reported = Plan {
+    starts: [
+      start(-4149, 712, -29), start(1227, -408, 0), start(-4056, -417, 29), start(4094, -1774, 6),
+      start(3621, -61, 6, :drone), start(1958, 4157, 7, :drone), start(-989, 3583, 30),
+    ],
+    worker_width: 453,
+    drone_width: 650,
+    squeeze: 83,
+  }
+
+  // These two are the worst that a search found, when finished and as the patches meet.
+  finished = Plan {
+    starts: [start(97, 610, 24), start(-541, 188, -10), start(418, -76, 30)],
+    worker_width: 552,
+    squeeze: 85,
+  }
+
+  unrelaxed = Plan {
+    starts: [
+      start(-1093, -4949, 5), start(5366, 6148, 3), start(-5387, 1142, 21), start(1179, -5158, 24),
+    ],
+    worker_width: 446,
+    squeeze: 67,
+  }
+
+  (plan, round, minimum, narrowest) = each(
+    (reported, seams.rounds, 375, 349.0),
+    (finished, seams.rounds, 469, 430.0),
+    (unrelaxed, 0, 298, 274.0),
+  )
+  _ = expect_rules(plan, round)
+  widths = mesh_of(seams.build(plan)[round]).cells.map(cell => narrowest_width(cell).round())
+  expect plan.least_width() == minimum and widths.min() == narrowest
+}
+
+// A search of 5,700 plans found this one, and no other, with a corner that bends by less than the
+// 10 degrees that `expect_plain_sides` asks for.
+test "the flattest finished corner that's known still bends outward" {
+  plan = Plan {
+    starts: [
+      start(-3635, 3972, -21), start(-549, 48, -12, :drone), start(4606, -2188, -8),
+      start(5815, -440, -14, :drone), start(2377, 740, -22),
+    ],
+    worker_width: 442,
+    drone_width: 725,
+    squeeze: 71,
+  }
+
+  bends = mesh_of(seams.build(plan)[seams.rounds]).cells
+    .flat_map(cell => List.filled_by(cell.sides.size, i => bend_after(cell, i)))
+  expect bends.all(bend => bend >= (7.0).to_radians().sin())
 }
 
 test "any plan keeps the rules" (plan: Plan, round: u8) {

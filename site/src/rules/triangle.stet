@@ -25,8 +25,8 @@ fn rounded_quotient(a: Int, b: Int) -> Int { (a + b / 2).floor_div(b) }
 
 // Where the three cells' walls meet. At the hollow itself, some walls would be too short to see,
 // and a cell with seven sides would look like a hexagon. So the corner is drawn a quarter of the
-// way toward the triangle's middle. Much more would pinch small cells below the minimum size. In a
-// regular patch, the hollow and the middle are the same place.
+// way toward the triangle's middle. That can leave a cell a twelfth narrower than the minimum, and
+// more would pinch it further. In a regular patch, the hollow and the middle are the same place.
 pub fn Triangle.corner(self) -> Point {
   hollow = @hollow()
   (middle_x, middle_y) = (F64(@a.x + @b.x + @c.x) / 3.0, F64(@a.y + @b.y + @c.y) / 3.0)
