@@ -2,6 +2,7 @@ import site
 import widgets/shortcuts { Command }
 import widgets/toasts { ToastList }
 import widgets/tooltips { Tooltips }
+import ./bees { Bees, RealBees }
 import ./studio
 import ./views/easel { Easel }
 import ./views/gallery { Gallery }
@@ -14,6 +15,8 @@ import ./views/start_list { StartList }
 import ./views/toolbar { Toolbar }
 
 const config = site.Config { base: "./", wasm: ["site/src/rules/builder"] }
+
+with Bees = RealBees {}
 
 type Shortcut = undo | redo | cancel_drag
 

@@ -1,7 +1,8 @@
 // The comb that the design gives. Each stage is worked out again only when its own inputs change.
+import ./bees { Bees }
 import ./paint/picture { Scene }
 import ./playback
-import ./rules/builder
+import ./rules/comb { Comb }
 import ./rules/stores { fill }
 import ./rules/timeline
 import ./studio
@@ -11,8 +12,11 @@ live outline = studio.design.outline
 live nest = studio.design.nest
 live round = timeline.round_at(playback.progress)
 
-live built = builder.build(@plan, @outline, @round)
-pub live comb = Frozen.of(@built.comb)
+live built = Bees.build(@plan, @outline, @round)
+
+// A comb that fails the check of its walls isn't drawn, counted or saved.
+pub live is_sound = @built is not none
+pub live comb = Frozen.of(@built?.comb else Comb.bare(@outline.corners()))
 live stores = Frozen.of(fill(@comb.whole + @comb.cut, @nest))
 
 pub live scene = Scene {
@@ -22,4 +26,4 @@ pub live scene = Scene {
   progress: playback.progress,
 }
 
-pub fn has_grown(start: Size) -> Bool { @built.has_grown[start] }
+pub fn is_crowded_out(start: Size) -> Bool { @built is some(built) and not built.has_grown[start] }

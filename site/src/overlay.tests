@@ -3,7 +3,7 @@ import ./helpers { census_of, color_at, let_it_paint, open_finished }
 import ./rules/cell { Cell }
 import ./rules/comb { Comb }
 import ./rules/examples { Example }
-import ./rules/builder
+import ./rules/helpers as rule_helpers { built_from }
 import ./rules/polygon
 import ./rules/seams
 
@@ -13,7 +13,7 @@ const teal = TestColor { r: 15, g: 127, b: 140, a: 255 }
 const plum = TestColor { r: 142, g: 42, b: 110, a: 255 }
 
 fn first_comb() -> Comb {
-  builder.build(Example.three_ways.design().plan, :hexagon, seams.rounds).comb
+  built_from(Example.three_ways.design().plan, :hexagon, seams.rounds).comb
 }
 
 // This counts the cells around one, so it doesn't rest on the page's own count of its sides.

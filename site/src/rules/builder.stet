@@ -12,17 +12,18 @@ pub data Built {
   has_grown: List<Bool>,
 }
 
-// The comb as it is after some rounds of relaxing.
-export fn build(plan: Plan, outline: Outline, round: Size) -> Built {
+// The comb as it is after some rounds of relaxing. Returns none if its walls fail their check.
+export fn build(plan: Plan, outline: Outline, round: Size) -> Built? {
   require round <= seams.rounds
-  claim keeps_the_rules(result.comb, plan)
-  claim is_built_from(seams.build(plan)[round], outline, result)
-  claim result.has_grown.size == plan.starts.size
+  claim (result is none) == (Mesh.of(seams.build(plan)[round]) is none)
+  claim if result is some(built) { keeps_the_rules(built.comb, plan) }
+  claim if result is some(built) { is_built_from(seams.build(plan)[round], outline, built) }
+  claim if result is some(built) { built.has_grown.size == plan.starts.size }
 
   sheet = seams.build(plan)[round]
   has_grown =
     List.filled_by(plan.starts.size, start => sheet.sites.any(site => site.patch == start))
-  mesh = Mesh.of(sheet) else panic("the cells' walls don't match up")
+  mesh = try Mesh.of(sheet)
   Built { comb: Comb(mesh, outline.corners()), has_grown }
 }
 

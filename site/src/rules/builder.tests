@@ -1,7 +1,7 @@
 // These check the comb that the page is given against the shapes in it, and nothing else.
 import random
 import ./cell { Cell, Side }
-import ./helpers { scattered_plan }
+import ./helpers { built_from, scattered_plan }
 import ./plan { Spot, Start }
 import ./point { Point, turn }
 
@@ -79,7 +79,7 @@ fn expect_neighbors(comb: Comb) {
 }
 
 fn expect_sound(plan: Plan, outline: Outline, round: Size) {
-  comb = build(plan, outline, round).comb
+  comb = built_from(plan, outline, round).comb
   expect_no_gap_or_overlap(comb)
   expect_cut_by_outline(comb)
   expect_neighbors(comb)
@@ -116,7 +116,7 @@ test "the largest cells cover every outline, from the frame's corners" {
 test "a start grows if there's just room for the minimum, and not otherwise" {
   (gap, has_room) = each((400, true), (399, false))
   starts = [Start { at: Spot(0, 0) }, Start { at: Spot(0, gap) }, Start { at: Spot(4000, 0) }]
-  built = build(Plan { starts, worker_width: 500, squeeze: 80 }, :round, 0)
+  built = built_from(Plan { starts, worker_width: 500, squeeze: 80 }, :round, 0)
   expect built.has_grown == [true, has_room, true]
   expect built.comb.whole.any(cell => cell.center == Point(0, gap)) == has_room
 }

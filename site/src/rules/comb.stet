@@ -52,6 +52,11 @@ pub fn Comb.new(mesh: Mesh, take outline: List<Point>) -> Comb {
   Comb { outline, whole, cut, meeting_walls: mesh.meeting_walls() }
 }
 
+// An outline with no cells in it.
+pub fn Comb.bare(take outline: List<Point>) -> Comb {
+  Comb { outline, whole: [], cut: [], meeting_walls: [] }
+}
+
 // No cell is made up, and none that has a corner in the outline is lost.
 pub spec fn is_cut_from(cells: [Cell], drawn: [Cell], outline: [Point]) -> Bool {
   (every cell in drawn {

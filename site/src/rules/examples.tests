@@ -1,9 +1,9 @@
-import ./builder
 import ./census
+import ./helpers { built_from }
 import ./seams
 
 fn expect_worth_seeing(design: Design) {
-  comb = builder.build(design.plan, design.outline, seams.rounds).comb
+  comb = built_from(design.plan, design.outline, seams.rounds).comb
   expect census.odd_cells(comb.whole).size >= 6
   expect Set.of(comb.whole.map(cell => cell.site.patch)).size == design.plan.starts.size
 }

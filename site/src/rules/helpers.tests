@@ -1,12 +1,18 @@
 // What the rules' tests share.
 import random
+import ./builder { Built }
 import ./cell { Cell }
 import ./mesh { Mesh }
+import ./outline { Outline }
 import ./plan { Plan, Spot, Start }
 import ./point { turn }
 import ./sheet { Sheet }
 
 pub fn mesh_of(sheet: Sheet) -> Mesh { Mesh.of(sheet) else panic("the walls don't match up") }
+
+pub fn built_from(plan: Plan, outline: Outline, round: Size) -> Built {
+  builder.build(plan, outline, round) else panic("the walls don't match up")
+}
 
 // Generated plans lean toward the ends of their ranges, so these spread over the rest.
 pub fn scattered_plan(edit rng: random.Rng) -> Plan {

@@ -16,3 +16,15 @@ canvas {
 .see-through canvas {
   background: repeating-conic-gradient(#f2efe9 0 25%, #dcd8d0 0 50%) 0 0 / 20px 20px;
 }
+
+p {
+  position: absolute;
+  inset: 0.5rem 0.5rem auto;
+  margin: 0;
+  padding: 0.5rem 0.75rem;
+  border: 1px solid var(--gold);
+  border-radius: 8px;
+  background: var(--background);
+  text-align: center;
+  pointer-events: none;
+}

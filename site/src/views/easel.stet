@@ -37,5 +37,8 @@ pub view Easel(shows_pins: Bool) {
       on.mount={watch_size(element)}
     ></canvas>
     if shows_pins { <Pins/> }
+    if not hive.is_sound {
+      <p role="alert">"This comb's walls don't fit together. Move a start a little, or undo."</p>
+    }
   </div>
 }

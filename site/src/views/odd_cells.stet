@@ -7,7 +7,7 @@ import ../studio
 import ./controls { Switch }
 
 fn tally(shape: Shape) -> Text {
-  if not timeline.have_patches_met(playback.progress) { return "–" }
+  if not hive.is_sound or not timeline.have_patches_met(playback.progress) { return "–" }
   "{census.count(hive.comb.whole, shape)}"
 }
 

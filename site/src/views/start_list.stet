@@ -57,7 +57,7 @@ view StartRow(index: Size, start: Start, is_only: Bool) {
     >
       <Icon name={icons.x}/>
     </button>
-    if not hive.has_grown(index) {
+    if hive.is_crowded_out(index) {
       <small class="warning">
         "Start {index + 1} has no room for a cell. Move it away from the others."
       </small>

@@ -57,7 +57,12 @@ pub view Toolbar() {
       <Icon name={icons.redo_2}/>
     </button>
     <button class="ghost" on.click={copy_link()}><Icon name={icons.link}/>"Copy link"</button>
-    <button class="primary" aria-busy={save_picture.running} on.click={save_picture()}>
+    <button
+      class="primary"
+      disabled={not hive.is_sound}
+      aria-busy={save_picture.running}
+      on.click={save_picture()}
+    >
       <Icon name={icons.download}/>"Save picture"
     </button>
   </div>
