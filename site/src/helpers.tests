@@ -1,5 +1,6 @@
 // What the page tests share. Places in the picture are in millimeters from the middle of the comb.
 import test_tabs { BrowserTab, TestColor, css, open_blank_tab, wait }
+import ./rules/point { Point }
 
 // Someone who has asked for less motion gets the finished comb at once.
 pub fn open_finished() -> BrowserTab {
@@ -22,6 +23,14 @@ pub fn color_at(tab: BrowserTab, x: F64, y: F64) -> TestColor {
   (left, top) = pixel_of(tab, x, y)
   tab.color_at(css("canvas"), left, top)
 }
+
+// The canvas's color at a place in the comb's own units. `scale` is what `pixels_per_unit` gave,
+// which is too slow to ask for each time.
+pub fn color_on_canvas(tab: BrowserTab, scale: F64, at: Point) -> TestColor {
+  tab.color_at(css("canvas"), F64(at.x + 7600) * scale, F64(at.y + 7600) * scale)
+}
+
+pub fn pixels_per_unit(tab: BrowserTab) -> F64 { tab.bounding_box(css("canvas")).width / 15_200.0 }
 
 // The numbers of cells with five, seven, six and other numbers of sides.
 pub fn census_of(tab: BrowserTab) -> List<Int> {

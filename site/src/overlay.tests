@@ -1,27 +1,19 @@
 import test_tabs { BrowserTab, TestColor, css }
-import ./helpers { census_of, color_at, let_it_paint, open_finished }
+import ./helpers {
+  census_of, color_at, color_on_canvas, let_it_paint, open_finished, pixels_per_unit,
+}
+import ./marks { comb_of, expect_marks, mark_on, navy, neighbor_counts, numeral_in, plum, teal }
 import ./rules/cell { Cell }
 import ./rules/comb { Comb }
+import ./rules/design { Design }
 import ./rules/examples { Example }
-import ./rules/helpers as rule_helpers { built_from }
+import ./rules/link
+import ./rules/plan { Plan, Spot, Start }
 import ./rules/polygon
-import ./rules/seams
 
 with test_tabs
 
-const teal = TestColor { r: 15, g: 127, b: 140, a: 255 }
-const plum = TestColor { r: 142, g: 42, b: 110, a: 255 }
-
-fn first_comb() -> Comb {
-  built_from(Example.three_ways.design().plan, :hexagon, seams.rounds).comb
-}
-
-// This counts the cells around one, so it doesn't rest on the page's own count of its sides.
-fn neighbor_count(comb: Comb, cell: Cell) -> Int {
-  (comb.whole + comb.cut).count(
-    other => other.center != cell.center and other.corners.any(corner => cell.corners.has(corner))
-  )
-}
+fn first_comb() -> Comb { comb_of(Example.three_ways.design()) }
 
 // The color just to the left of where a cell's numeral would be.
 fn color_in(tab: BrowserTab, cell: Cell) -> TestColor {
@@ -29,22 +21,99 @@ fn color_in(tab: BrowserTab, cell: Cell) -> TestColor {
   color_at(tab, F64(middle.x - 160) / 100.0, F64(middle.y) / 100.0)
 }
 
-test "the overlay and the census both follow each cell's number of neighbors" {
-  set_time_limit(120s)
-  tab = open_finished()
-  comb = first_comb()
-  counts = comb.whole.map(cell => neighbor_count(comb, cell))
-  expect counts.count(n => n == 5) > 5
-  expect tab.texts(css(".census dt")) == ["Five sides", "Seven sides", "Six sides", "Rarer shapes"]
+fn expect_overlay(tab: BrowserTab, comb: Comb) {
+  let_it_paint()
+  counts = neighbor_counts(comb)
   expect census_of(tab) == [
     counts.count(n => n == 5),
     counts.count(n => n == 7),
     counts.count(n => n == 6),
     counts.count(n => n < 5 or n > 7),
   ]
-  for i, cell in comb.whole {
-    color = color_in(tab, cell)
-    expect (color == teal, color == plum) == (counts[i] == 5, counts[i] == 7)
+
+  scale = pixels_per_unit(tab)
+  expect_marks(comb, at => color_on_canvas(tab, scale, at))
+}
+
+test "the overlay and the census both follow each cell's number of neighbors" {
+  set_time_limit(120s)
+  tab = open_finished()
+  expect neighbor_counts(first_comb()).count(n => n == 5) > 5
+  expect tab.texts(css(".census dt")) == ["Five sides", "Seven sides", "Six sides", "Rarer shapes"]
+  expect_overlay(tab, first_comb())
+}
+
+test "they follow each kind of edit, and Undo" {
+  set_time_limit(240s)
+  tab = open_finished()
+  var design = Example.three_ways.design()
+  tab.click("Drop")
+  design.outline = :drop
+  expect_overlay(tab, comb_of(design))
+
+  tab.type("Worker", "620")
+  design.plan.worker_width = 620
+  expect_overlay(tab, comb_of(design))
+
+  tab.press_in("Start 3", "up")
+  design.plan.starts[2].at = Spot(300, 3200)
+  expect_overlay(tab, comb_of(design))
+
+  tab.click("Remove start 1")
+  expect_overlay(tab, comb_of(Design {
+    ..design,
+    plan: Plan { ..design.plan, starts: design.plan.starts[1..] },
+  }))
+
+  tab.click("Undo")
+  expect_overlay(tab, comb_of(design))
+}
+
+// Its small cells meet very large ones, which makes cells of four, eight and nine sides until
+// relaxing evens them out.
+const ill_matched = Design {
+  plan: Plan {
+    starts: [Start { at: Spot(-2500, 0) }, Start { at: Spot(3100, 300), tilt: 9, size: :drone }],
+    worker_width: 450,
+    drone_width: 1000,
+    squeeze: 75,
+  },
+  outline: :round,
+}
+
+test "they follow the rounds of relaxing, and there are no marks before the patches meet" {
+  set_time_limit(240s)
+  tab = open_finished()
+  tab.visit("/?comb={link.encode(ill_matched)}")
+  var counts_before = List<Int>()
+  for (progress, round) in [(450, 0), (550, 2), (650, 10)] {
+    tab.type("Progress", "{progress}")
+    expect_overlay(tab, comb_of(ill_matched, round))
+    expect census_of(tab) != counts_before
+    counts_before = census_of(tab)
+  }
+
+  tab.type("Progress", "449")
+  let_it_paint()
+  scale = pixels_per_unit(tab)
+  for cell in comb_of(ill_matched, 0).whole.filter(cell => cell.corners.size != 6) {
+    expect mark_on(cell, at => color_on_canvas(tab, scale, at)) is none
+  }
+}
+
+test "a rarer shape has its own color, and its own numeral" {
+  set_time_limit(240s)
+  tab = open_finished()
+  tab.resize(1280, 800, pixel_ratio: 4.0)
+  tab.visit("/?comb={link.encode(ill_matched)}")
+  tab.type("Progress", "450")
+  let_it_paint()
+  comb = comb_of(ill_matched, 0)
+  (counts, scale) = (neighbor_counts(comb), pixels_per_unit(tab))
+  for sides in [4, 8, 9] {
+    cell = comb.whole[counts.find(sides) else panic("there's no such cell")]
+    expect mark_on(cell, at => color_on_canvas(tab, scale, at)) == navy
+    expect numeral_in(cell, at => color_on_canvas(tab, scale, at)) == sides
   }
 }
 
@@ -53,7 +122,7 @@ test "an odd cell that the outline cuts isn't marked" {
   comb = first_comb()
   cut = comb.cut.filter(cell => cell.corners.size != 6 and comb.contains(cell.center))
   expect not cut.is_empty()
-  for cell in cut { expect not [teal, plum].has(color_in(tab, cell)) }
+  for cell in cut { expect not [teal, plum, navy].has(color_in(tab, cell)) }
 }
 
 test "without the overlay the odd cells are golden too, and are still counted" {

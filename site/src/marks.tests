@@ -1,0 +1,113 @@
+// Reads the overlay back from a picture, whether that's the canvas or a saved file. Each reader is
+// given `color_of`, which says what color the picture has at a place in the comb.
+import test_tabs { TestColor }
+import ./rules/cell { Cell }
+import ./rules/comb { Comb }
+import ./rules/design { Design }
+import ./rules/helpers { built_from }
+import ./rules/point { Point }
+import ./rules/polygon
+
+pub const teal = TestColor { r: 15, g: 127, b: 140, a: 255 }
+pub const plum = TestColor { r: 142, g: 42, b: 110, a: 255 }
+pub const navy = TestColor { r: 43, g: 58, b: 143, a: 255 }
+
+pub fn comb_of(design: Design, round: Size = 10) -> Comb {
+  built_from(design.plan, design.outline, round).comb
+}
+
+// This counts the cells around each whole one, so it doesn't rest on the page's count of its sides.
+pub fn neighbor_counts(comb: Comb) -> List<Int> {
+  var cells_at = Map<Point, List<Point>>()
+  for cell in comb.whole + comb.cut {
+    for corner in cell.corners { cells_at.get_or_insert(corner, []).push(cell.center) }
+  }
+
+  comb.whole.map(cell => Set.of(cell.corners.flat_map(corner => cells_at[corner])).size - 1)
+}
+
+table mark_for(neighbors: Int) -> TestColor? {
+  5    => teal
+  6    => none
+  7    => plum
+  else => navy
+}
+
+// The color of a cell's mark, if it has one. That's read beside the numeral.
+pub fn mark_on(cell: Cell, color_of: fn(Point) -> TestColor) -> TestColor? {
+  middle = polygon.centroid(cell.corners)
+  corner =
+    cell.corners.max_by(each => (each.x - middle.x).abs()) else panic("a cell has no corners")
+  color = color_of(Point((middle.x + 2 * corner.x) / 3, (middle.y + 2 * corner.y) / 3))
+  if [teal, plum, navy].has(color) { color } else { none }
+}
+
+pub fn expect_marks(comb: Comb, color_of: fn(Point) -> TestColor) {
+  counts = neighbor_counts(comb)
+  expect counts.count(n => n != 6) > 5
+  for i, cell in comb.whole { expect mark_on(cell, color_of) == mark_for(counts[i]) }
+}
+
+// The numeral in a marked cell. It's told by its loops and a stroke or two, so any bold sans-serif
+// typeface will do. The picture has to be some 2,000 pixels wide.
+pub fn numeral_in(cell: Cell, color_of: fn(Point) -> TestColor) -> Int? {
+  ink = ink_in(cell, color_of)
+  (left, right) = (try ink.map(dot => dot.0).min(), try ink.map(dot => dot.0).max())
+  (top, bottom) = (try ink.map(dot => dot.1).min(), try ink.map(dot => dot.1).max())
+  (width, height) = (right - left, bottom - top)
+  has_shoulder = ink.any(((x, y)) => 4 * (x - left) <= width and 5 * (y - top) <= height)
+  has_bowl = ink.any(((x, y)) => 6 * (right - x) <= width and 3 * (bottom - y) <= height)
+  match rows_of_loops(ink) {
+    [] => if has_bowl { 5 } else { 7 }
+    [_] if not has_shoulder => 4
+    [row] => if 2 * row < top + bottom { 9 } else { 6 }
+    [_, _] => 8
+    else => none
+  }
+}
+
+// A numeral is read as a grid of dots, which goes this many columns and rows out from its middle.
+const columns = 8
+const rows = 9
+
+fn ink_in(cell: Cell, color_of: fn(Point) -> TestColor) -> List<(Int, Int)> {
+  middle = polygon.centroid(cell.corners)
+  pitch = 7 + cell.site.width / 70
+  var ink = List<(Int, Int)>()
+  for y in -rows..=rows {
+    for x in -columns..=columns {
+      // The cell's walls are drawn in the same chalk, so this keeps clear of them.
+      at = Point(middle.x + x * pitch, middle.y + y * pitch)
+      is_clear = [(-30, 0), (30, 0), (0, -30), (0, 30)].all(
+        ((right, down)) => cell.contains(Point(at.x + right, at.y + down))
+      )
+      if is_clear and color_of(at).g > 180 { ink.push((x, y)) }
+    }
+  }
+
+  ink
+}
+
+// The top row of each blank that's enclosed by ink.
+fn rows_of_loops(ink: [(Int, Int)]) -> List<Int> {
+  var seen = Set.of(ink), tops = List<Int>()
+  flood(edit seen, (-columns - 1, -rows - 1))
+  for y in -rows..=rows {
+    for x in -columns..=columns {
+      if seen.has((x, y)) { continue }
+      tops.push(y)
+      flood(edit seen, (x, y))
+    }
+  }
+
+  tops
+}
+
+fn flood(edit seen: Set<(Int, Int)>, from: (Int, Int)) {
+  var waiting: List<(Int, Int)> = [from]
+  while waiting.pop() is some((x, y)) {
+    if x.abs() > columns + 1 or y.abs() > rows + 1 or seen.has((x, y)) { continue }
+    seen.add((x, y))
+    waiting += [(x - 1, y), (x + 1, y), (x, y - 1), (x, y + 1)]
+  }
+}
