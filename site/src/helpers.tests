@@ -1,5 +1,5 @@
 // What the page tests share. Places in the picture are in millimeters from the middle of the comb.
-import test_tabs { BrowserTab, TestColor, css, open_blank_tab, wait }
+import test_tabs { BrowserTab, TestColor, TestFile, css, open_blank_tab, wait }
 import ./rules/point { Point }
 
 // Someone who has asked for less motion gets the finished comb at once.
@@ -57,3 +57,12 @@ pub fn place_of(tab: BrowserTab, pin: Str) -> (F64, F64) {
 }
 
 pub fn tilts(tab: BrowserTab) -> List<Text> { tab.texts(css(".starts .reading")) }
+
+pub fn save(tab: BrowserTab) -> TestFile {
+  count = tab.downloads().size
+  tab.click("Save picture")
+
+  // The browser encodes it in real time, which one long wait on the page's clock would skip past.
+  while tab.downloads().size == count { wait(10ms) }
+  tab.downloads()[count]
+}

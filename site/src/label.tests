@@ -1,5 +1,5 @@
-import test_tabs { BrowserTab, TestFile, wait }
-import ./helpers { color_at, let_it_paint, open_finished, place_of }
+import test_tabs { BrowserTab, TestFile }
+import ./helpers { color_at, let_it_paint, open_finished, place_of, save }
 
 with test_tabs
 
@@ -33,15 +33,6 @@ test "the backdrop can be paper, or clear around a solid comb" {
   tab.click("Clear")
   let_it_paint()
   expect color_at(tab, -58.0, 0.0).a == 0 and color_at(tab, -54.0, 0.0).a == 255
-}
-
-fn save(tab: BrowserTab) -> TestFile {
-  count = tab.downloads().size
-  tab.click("Save picture")
-
-  // The browser encodes it in real time, which one long wait on the page's clock would skip past.
-  while tab.downloads().size == count { wait(10ms) }
-  tab.downloads()[count]
 }
 
 // A PNG's header has its width and its height.
