@@ -21,6 +21,17 @@ test "the design is still there after a reload, even in the middle of typing" {
   expect tilts(tab) == ["-10°", "10°"]
 }
 
+test "with two tabs open, each keeps its own comb, and the one that was changed last is saved" {
+  (first, second) = (open_finished(), open_finished())
+  first.click("Two halves")
+  second.click("Hanging")
+  expect tilts(first) == ["-10°", "10°"]
+  first.click("Jar")
+  expect tilts(second) == ["12°", "-8°", "20°"]
+  second.reload()
+  expect tilts(second) == ["-10°", "10°"] and second.attribute("Jar", "aria-pressed") == "true"
+}
+
 test "a link shows the same comb, and replaces one's own only when it's edited" {
   tab = open_finished()
   tab.click("Hanging")

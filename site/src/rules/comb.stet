@@ -80,7 +80,11 @@ pub spec fn has_two_cells_to_a_wall(drawn: [Cell], outline: [Point]) -> Bool {
 
 // It's only tested that each outline is in the frame, so this has to ask for both.
 spec fn is_shown(wall: Side, outline: [Point]) -> Bool {
-  wall.is_inner() and (polygon.contains(outline, wall.from) or polygon.contains(outline, wall.to))
+  is_in_both(wall.from, outline) or is_in_both(wall.to, outline)
+}
+
+spec fn is_in_both(point: Point, outline: [Point]) -> Bool {
+  point.is_within(frame_reach) and polygon.contains(outline, point)
 }
 
 fn placement(cell: Cell, outline: [Point]) -> Placement {

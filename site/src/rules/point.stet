@@ -27,6 +27,9 @@ pub fn Point.distance_squared(self, other: Point) -> Int {
 pub fn Point.distance(self, other: Point) -> F64 { F64(@distance_squared(other)).sqrt() }
 
 pub fn Point.is_closer_than(self, reach: Length, other: Point) -> Bool {
+  // The rule about room is stated with this, so it's pinned to Pythagoras here.
+  claim result
+    == ((@x - other.x) * (@x - other.x) + (@y - other.y) * (@y - other.y) < reach * reach)
   claim if result {
     -reach < @x - other.x < reach and -reach < @y - other.y < reach
   }
@@ -52,5 +55,6 @@ pub fn turn(a: Point, b: Point, c: Point) -> Int {
 expect Point(0, 0).distance(Point(300, -400)) == 500.0
 expect Point(0, 0).is_closer_than(501, Point(300, -400))
 expect not Point(0, 0).is_closer_than(500, Point(300, -400))
+expect Point(-5, 5).is_within(5) and not Point(6, 0).is_within(5) and not Point(0, -6).is_within(5)
 expect Point.nearest(1.6, -1.6) == Point(2, -2)
 expect turn(Point(0, 0), Point(4, 0), Point(0, 3)) == 12
