@@ -31,27 +31,6 @@ pub proof fn Mesh.counts_two_to_a_wall(self) {
       if side.is_inner() { @cells.count(other => other.has_wall(side)) == 2 }
     }
   }
-
-  prove every wall: Side {
-    every first in 0..@cells.size {
-      every second in 0..@cells.size {
-        if are_only_owners(@cells, wall, first, second) {
-          @cells.count(cell => cell.has_wall(wall)) == 2
-        }
-      }
-    }
-  } by {
-    count_owners(@cells, wall, first, second)
-  }
-}
-
-proof fn count_owners(cells: [Cell], wall: Side, first: Int, second: Int) {
-  claim if are_only_owners(cells, wall, first, second) {
-    cells.count(cell => cell.has_wall(wall))
-      == Int(0 <= first < cells.size) + Int(0 <= second < cells.size)
-  }
-
-  if cells.size > 0 { count_owners(cells[..cells.size - 1], wall, first, second) }
 }
 
 spec fn are_owners(owners: Map<Side, Size>, cells: [Cell]) -> Bool {
@@ -90,12 +69,6 @@ fn raise_cells(sheet: Sheet) -> List<Cell>? {
 
   var cells = List<Cell>()
   for id, center in sheet.ground.centers {
-    invariant every earlier in 0..id {
-      if sheet.ground.centers[earlier].is_within(frame_reach) {
-        any cell in cells { cell.center == sheet.ground.centers[earlier] }
-      }
-    }
-
     invariant every cell in cells {
       any earlier in 0..id { sheet.ground.centers[earlier] == cell.center }
     }

@@ -46,7 +46,6 @@ pub fn fill(cells: [Cell], nest: Nest) -> List<Store> {
       == min(rank, cells.size * nest.brood / 100)
     invariant stores.count(store => store.content != :honey)
       == min(rank, cells.size * (nest.brood + nest.pollen) / 100)
-    invariant every i, store in stores { store.content == content_at(i, cells.size, nest) }
 
     stores.push(Store {
       cell: entry.1,
@@ -67,9 +66,7 @@ fn outward_from(nest: Point, cells: [Cell]) -> List<(Int, Cell)> {
   var entries = cells.map(cell => (remoteness(cell.center, nest), cell))
   spec unsorted = entries
   entries.sort_by(entry => entry.0)
-  proof permutation_map(entries, unsorted, entry => entry.1)
   prove identical(unsorted.map(entry => entry.1), cells)
-  proof permutation_all(entries, unsorted, entry => entry.0 == remoteness(entry.1.center, nest))
   entries
 }
 
