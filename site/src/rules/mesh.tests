@@ -87,7 +87,7 @@ fn expect_minimum_size(cell: Cell, plan: Plan) {
   expect area >= 3.1416 * radius * radius
 
   // Walls halfway between the centers would leave the whole minimum. But `Triangle.corner` draws
-  // them in, by a twelfth where four cells stand in a square.
+  // them in, by about a twelfth where four cells stand in a square.
   expect narrowest_width(cell) >= 0.9 * 2.0 * radius
 }
 
@@ -196,7 +196,7 @@ test "the narrowest cells that are known are under the minimum, but by less than
     squeeze: 83,
   }
 
-  // These two are the worst that a search found, when finished and as the patches meet.
+  // A search found these three. The last is the worst, at 8.5% under.
   finished = Plan {
     starts: [start(97, 610, 24), start(-541, 188, -10), start(418, -76, 30)],
     worker_width: 552,
@@ -211,20 +211,30 @@ test "the narrowest cells that are known are under the minimum, but by less than
     squeeze: 67,
   }
 
+  huddled = Plan {
+    starts: [
+      start(-374, -539, 11), start(-711, 878, 9), start(457, 585, -8), start(262, 146, 13),
+      start(-833, -46, -4),
+    ],
+    worker_width: 409,
+    squeeze: 74,
+  }
+
   (plan, round, minimum, narrowest) = each(
     (reported, seams.rounds, 375, 349.0),
     (finished, seams.rounds, 469, 430.0),
     (unrelaxed, 0, 298, 274.0),
+    (huddled, seams.rounds, 302, 276.0),
   )
   _ = expect_rules(plan, round)
   widths = mesh_of(seams.build(plan)[round]).cells.map(cell => narrowest_width(cell).round())
   expect plan.least_width() == minimum and widths.min() == narrowest
 }
 
-// A search of 5,700 plans found this one, and no other, with a corner that bends by less than the
-// 10 degrees that `expect_plain_sides` asks for.
-test "the flattest finished corner that's known still bends outward" {
-  plan = Plan {
+// `expect_plain_sides` asks for a bend of 10 degrees, which isn't a rule of the brief, and which
+// about one plan in several thousand misses. A search found these two.
+test "the flattest finished corners that are known still bend outward" {
+  scattered = Plan {
     starts: [
       start(-3635, 3972, -21), start(-549, 48, -12, :drone), start(4606, -2188, -8),
       start(5815, -440, -14, :drone), start(2377, 740, -22),
@@ -234,9 +244,21 @@ test "the flattest finished corner that's known still bends outward" {
     squeeze: 71,
   }
 
+  huddled = Plan {
+    starts: [
+      start(-818, 646, 2, :drone), start(571, 16, 13, :drone), start(-162, 758, 15),
+      start(659, 85, 6, :drone), start(81, -719, 16), start(-896, -436, -1, :drone),
+      start(766, -758, 19),
+    ],
+    worker_width: 407,
+    drone_width: 779,
+    squeeze: 60,
+  }
+
+  (plan, degrees) = each((scattered, 7.0), (huddled, 3.0))
   bends = mesh_of(seams.build(plan)[seams.rounds]).cells
     .flat_map(cell => List.filled_by(cell.sides.size, i => bend_after(cell, i)))
-  expect bends.all(bend => bend >= (7.0).to_radians().sin())
+  expect bends.all(bend => bend >= degrees.to_radians().sin())
 }
 
 test "any plan keeps the rules" (plan: Plan, round: u8) {

@@ -25,7 +25,7 @@ fn rounded_quotient(a: Int, b: Int) -> Int { (a + b / 2).floor_div(b) }
 
 // Where the three cells' walls meet. At the hollow itself, some walls would be too short to see,
 // and a cell with seven sides would look like a hexagon. So the corner is drawn a quarter of the
-// way toward the triangle's middle. That can leave a cell a twelfth narrower than the minimum, and
+// way toward the triangle's middle. That can leave a cell about a twelfth under the minimum, and
 // more would pinch it further. In a regular patch, the hollow and the middle are the same place.
 pub fn Triangle.corner(self) -> Point {
   hollow = @hollow()
