@@ -20,24 +20,55 @@ It's written in Stet, whose pages are experimental. It has only been tried in Ch
 
 The browser keeps one design, which is the last that you changed in any tab. A link replaces it only when you edit that link's comb, and Undo then still leads back to your own, until you leave the page.
 
-The comb is grown past the outline and then cut to it. Cells that the outline cuts are drawn, but aren't marked or counted. If two starts are too close for both to have a cell, the later one doesn't grow, and the list of starts says so. The minimum is a share of the worker width, so it changes with that.
+The comb is grown past the outline and then cut to it. Cells that the outline cuts are drawn, but aren't marked or counted. If two starts are too close for both to have a cell, the later one doesn't grow, and the list of starts says so. The minimum is a share of the worker width, so it changes with that. It spaces the cells' centers, and a drawn cell can be a little narrower (see below).
 
 ## The rules that it keeps
 
-**Every inner wall belongs to exactly two cells.** This is checked every time that a comb is built, and one that failed wouldn't be drawn. It's proved that the check passes only if each wall with an end in the comb's square frame has exactly two cells (`mesh.stet`). That the geometry always passes, that the cells leave no gap or overlap, and that every outline fits in the frame are only tested.
+The proofs are about `builder.build`, which gives the page its comb, and the functions under and beside it. They hold for calls that return, so that nothing panics is only tested. No proof covers the painting or the controls.
 
-**The overlay counts each cell's sides correctly.** It's proved that a cell's sides are just those of its closed shape, that the four totals count cells by their corners, and that the cells picked for marking are just those without six (`cell.stet`, `census.stet`). Deciding which cells the outline cuts is only tested, and so is the painting. Page tests read each cell's mark back from the canvas, and compare it with a count of its neighbors.
+### Every inner wall belongs to exactly two cells
 
-**A new cell is added only where there's room for the minimum size.** It's proved that no two cells' centers are ever closer than the minimum width, as cells are added and as they relax (`ground.stet`, `seams.stet`). That the walls then enclose at least the area of a circle that wide is only tested.
+- **Checked on every build.** If a comb fails, the page shows an empty outline, says why, shows no totals, and won't save a picture. The design is kept, still opens after a reload, and can be edited or undone. No plan is known to fail, so the tests of that use a fake builder.
+- **Proved** of any comb that passes: each wall with an end inside both the outline and the comb's square frame belongs to exactly two of the cells that are drawn. It can't pass by having no cells, or by leaving out one whose center is in the frame, and cutting it loses no cell that has a corner in the outline (`mesh.stet`, `comb.stet`, `builder.stet`).
+- **Only tested:** that the geometry always passes, that the cells cover the outline with no gap or overlap, that every outline fits in the frame, and deciding whether a point is inside an outline.
 
-**Cells away from the meeting lines stay regular.** It's proved that relaxing moves only the cells that were picked as loose (`seams.stet`). Picking them is only tested, and so is the result: beyond three cells from where the patches met, every cell is a regular hexagon of its start's width and tilt, to within 0.025 mm.
+### The overlay counts each cell's sides correctly
 
-It's also proved that the comb is filled with all its brood first, then its pollen, then its honey (`stores.stet`). That this order runs outward from the nest is only tested, as are the controls, dragging, Undo, saving and links.
+- **Proved:** a cell's sides are just those of its closed shape, the four totals count cells by their corners, and the cells picked for marking are just those without six. A cell that's counted has all its corners inside the outline (`cell.stet`, `census.stet`, `comb.stet`).
+- **Only tested:** that just the cells that the outline crosses are left uncounted, and the painting. Page tests read the marks and the totals back, and compare them with a count of each cell's neighbors, when the comb is finished, after edits and Undo, and during relaxing. They read the numerals 4, 5, 7, 8 and 9 too.
+
+A corner counts however slight it is. Until relaxing ends, a few are flat or dented. In a finished comb they nearly always bend by 10° or more, and the slightest that's known bends by 3°.
+
+### A new cell is added only where there's room for the minimum size
+
+**The minimum is the least distance between two cells' centers.** So each cell has room for a circle that wide, which overlaps no other cell's circle. It's a percentage of the worker width, rounded down to 0.01 mm, and the page shows it to the nearest 0.1 mm.
+
+**It isn't the least width of a drawn cell.** Corners are drawn in a little, so that short walls can be seen, and that can leave a cell narrower than the minimum. In random plans, about 1 finished comb in 80 had such a cell, and about 1 in 5 had one at some moment before relaxing ended. The narrowest that a search of some 140,000 plans found was 8.5% under. These widths are between the middles of the walls, and the opening that's painted inside them is 13% smaller.
+
+- **Proved:** no two centers are ever closer than the minimum, as cells are added, as they relax, and in the comb that's drawn (`ground.stet`, `seams.stet`, `builder.stet`).
+- **Only tested:** that each cell is at least nine tenths of the minimum across at its narrowest, and has at least the area of a circle as wide as the minimum. So is that a gap with room does get a cell.
+
+### Cells away from the meeting lines stay regular
+
+- **Proved:** a cell's center stays where its patch put it, unless it touched another patch when they met, or touched a cell that did. Relaxing adds and removes no cell, and changes no cell's patch (`seams.stet`).
+- **Only tested:** finding which cells touch, and the shapes that result. Beyond three cells from where the patches met, every cell is a regular hexagon of its start's width and tilt, to within 0.025 mm.
+
+### The comb is filled outward, with brood, then pollen, then honey
+
+- **Proved:** each cell that's given to `fill` is filled exactly once, in that order of contents and in order of its remoteness from the nest. The brood gets its percentage of the cells, rounded down, and so do the brood and the pollen together (`stores.stet`). Cut cells count toward those shares.
+- **Only tested:** that remoteness is distance, give or take a nest that's a little flattened and has ragged bands.
+
+### The saved picture is what's showing
+
+This is only tested. Tests decode the PNG, compare 300 of its pixels with the canvas, and read its marks, numerals, meeting lines, lettering and backdrop, for a finished comb and for one that hasn't relaxed. They check how far the lettering reaches, and not what it spells.
+
+The controls, dragging, Undo, keeping the design and links are only tested too.
 
 ## The code
 
 - `site/src/rules/` has no vars or views. A `plan` is grown into a `sheet` of cell centers (`growth`), which is plugged and relaxed (`seams`), given walls (`neighbors`, `mesh`), cut to an `outline` (`comb`) and filled (`stores`). `builder` runs the geometry as Wasm.
 - `site/src/paint/` draws on the canvas.
-- `studio`, `playback` and `hive`, in `site/src/`, hold the state, and `site/src/views/` has the controls.
+- `studio`, `playback` and `hive`, in `site/src/`, hold the state, and `site/src/views/` has the controls. `hive` reaches the builder through the port in `bees`, so that a test can make it fail.
+- `png.tests` and `marks.tests` read pictures back for the page tests.
 
 The page uses Stet's look, icons, toasts, tooltips, shortcuts and extra/undo. It leaves out extra/zoomable, whose drags, double clicks and arrow keys would compete with the pins. It also leaves out extra/data_table, since the starts are a few rows of controls with nothing to sort or filter, and widgets/tabs, since the panels fit beside the picture or scroll under it.
