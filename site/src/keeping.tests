@@ -1,5 +1,5 @@
 import test_tabs { BrowserTab }
-import ./helpers { census_of, open_finished, tilts }
+import ./helpers { census_of, open_finished, point_at, press_at, tilts }
 
 with test_tabs
 
@@ -32,6 +32,16 @@ test "with two tabs open, each keeps its own comb, and the one that was changed 
   expect tilts(second) == ["-10°", "10°"] and second.attribute("Jar", "aria-pressed") == "true"
 }
 
+test "a tab that was left open doesn't put another tab's work beyond Undo" {
+  (forgotten, other) = (open_finished(), open_finished())
+  other.click("Two halves")
+  other.close()
+  forgotten.click("Jar")
+  forgotten.click("Undo")
+  forgotten.click("Undo")
+  expect tilts(forgotten) == ["-10°", "10°"]
+}
+
 test "a link shows the same comb, and replaces one's own only when it's edited" {
   tab = open_finished()
   tab.click("Hanging")
@@ -58,6 +68,42 @@ test "Undo goes back from a link to one's own design" {
   tab.click("Jar")
   tab.click("Undo")
   tab.click("Undo")
+  expect tilts(tab) == ["-10°", "10°"]
+}
+
+test "Undo goes back from a link to one's own design, even if that's newer than the link's tab" {
+  (own, other) = (open_finished(), open_finished())
+  other.visit(copy_link(own))
+  own.click("Two halves")
+  own.close()
+  other.click("Jar")
+  other.click("Undo")
+  other.click("Undo")
+  expect tilts(other) == ["-10°", "10°"]
+}
+
+test "a drag that's canceled on a link's comb leaves one's own design saved" {
+  tab = open_finished()
+  link = copy_link(tab)
+  tab.click("Two halves")
+  tab.visit(link)
+  press_at(tab, -31.0, -19.0)
+  point_at(tab, -10.0, 5.0)
+  tab.press("escape")
+  tab.pointer_up()
+  tab.visit("/")
+  expect tilts(tab) == ["-10°", "10°"]
+}
+
+test "Undo and Redo between a link's comb and one's own leave one's own saved" {
+  tab = open_finished()
+  link = copy_link(tab)
+  tab.click("Two halves")
+  tab.visit(link)
+  tab.click("Undo")
+  tab.click("Redo")
+  expect tilts(tab) == ["-14°", "8°", "26°"]
+  tab.visit("/")
   expect tilts(tab) == ["-10°", "10°"]
 }
 
