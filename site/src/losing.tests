@@ -1,0 +1,93 @@
+// Whatever is done, in whatever order, it mustn't cost anyone the design that they had saved. Each
+// design here is known by its name.
+import json
+import random
+import test_tabs { BrowserTab, wait }
+import ./bees { Bees }
+import ./helpers { open_finished, point_at, press_at }
+import ./rules/builder { Built }
+import ./rules/design { Design, Line }
+import ./rules/examples { Example }
+import ./rules/link
+import ./rules/outline { Outline }
+import ./rules/plan { Plan }
+
+// With no cells to paint, each step is quick.
+data IdleBees {}
+
+IdleBees is Bees {
+  fn build(self, _plan: Plan, _outline: Outline, _round: Size) -> Built? { none }
+}
+
+with test_tabs, Bees = IdleBees {}
+
+type Move = rename | cancel_drag | undo | redo | save_elsewhere | open_link
+
+fn named(title: Line) -> Design { Design { ..Example.three_ways.design(), title } }
+
+fn saved_name(tab: BrowserTab) -> Text {
+  json.decode<Design>(tab.stored(:local, "design") else panic("nothing is saved")).title
+}
+
+// Presses a button until the design shows, and then goes back to where it began.
+fn expect_way_back(tab: BrowserTab, name: Str, there: Str, back: Str) {
+  (shown, saved) = (tab.value("Name"), saved_name(tab))
+  var presses = 0
+  while tab.value("Name") != name {
+    expect presses < 2 and tab.is_enabled(there)
+    tab.click(there)
+    presses += 1
+    expect saved_name(tab) == name
+  }
+
+  for _ in 0..presses { tab.click(back) }
+  expect (tab.value("Name"), saved_name(tab)) == (shown, saved)
+}
+
+fn expect_nothing_lost(tab: BrowserTab, move: Move, new_name: Line, is_heard: Bool) {
+  before = saved_name(tab)
+  match move {
+    :rename => {
+      tab.type("Name", new_name)
+      tab.press("enter")
+      expect saved_name(tab) == new_name
+      expect_way_back(tab, before, "Undo", "Redo")
+    }
+    :cancel_drag => {
+      press_at(tab, -31.0, -19.0)
+      point_at(tab, -10.0, 5.0)
+      tab.press("escape")
+      tab.pointer_up()
+      expect saved_name(tab) == before
+    }
+    :undo | :redo => {
+      (button, opposite) = if move == :undo { ("Undo", "Redo") } else { ("Redo", "Undo") }
+      if tab.is_enabled(button) { tab.click(button) }
+      if saved_name(tab) != before { expect_way_back(tab, before, opposite, button) }
+    }
+    :save_elsewhere => tab.store(:local, "design", json.encode(named(new_name)), is_heard: is_heard)
+    :open_link => {
+      tab.visit("/?comb={link.encode(named("Friend"))}")
+      wait(100ms)
+      expect saved_name(tab) == before
+    }
+  }
+
+  expect saved_name(tab) != "Friend"
+}
+
+test "Undo or Redo leads to any saved design that's replaced, and a link as it came is never saved" (
+  seed: u32,
+) {
+  set_time_limit(240s)
+  var rng = random.new(seed)
+  tab = open_finished()
+  tab.type("Name", "Own")
+  tab.press("enter")
+
+  // Opening a link ends the history, so it's drawn less often.
+  moves = Move.all[..] + [Move.undo, Move.undo, Move.redo, Move.rename, Move.save_elsewhere]
+  for turn in 0..40 {
+    expect_nothing_lost(tab, moves[rng.below(moves.size)], "{turn}", rng.chance(0.7))
+  }
+}
