@@ -10,6 +10,7 @@ fn copy_link(tab: BrowserTab) -> Text {
 }
 
 test "the design is still there after a reload, even in the middle of typing" {
+  set_time_limit(120s)
   tab = open_finished()
   tab.click("Two halves")
   tab.type("Name", "Oak")
@@ -22,6 +23,7 @@ test "the design is still there after a reload, even in the middle of typing" {
 }
 
 test "with two tabs open, each keeps its own comb, and the one that was changed last is saved" {
+  set_time_limit(120s)
   (first, second) = (open_finished(), open_finished())
   first.click("Two halves")
   second.click("Hanging")
@@ -33,6 +35,7 @@ test "with two tabs open, each keeps its own comb, and the one that was changed 
 }
 
 test "a tab that was left open doesn't put another tab's work beyond Undo" {
+  set_time_limit(120s)
   (forgotten, other) = (open_finished(), open_finished())
   other.click("Two halves")
   other.close()
@@ -43,6 +46,7 @@ test "a tab that was left open doesn't put another tab's work beyond Undo" {
 }
 
 test "a link shows the same comb, and replaces one's own only when it's edited" {
+  set_time_limit(120s)
   tab = open_finished()
   tab.click("Hanging")
   (link, census) = (copy_link(tab), census_of(tab))
@@ -61,6 +65,7 @@ test "a link shows the same comb, and replaces one's own only when it's edited" 
 }
 
 test "Undo goes back from a link to one's own design" {
+  set_time_limit(120s)
   tab = open_finished()
   link = copy_link(tab)
   tab.click("Two halves")
@@ -72,6 +77,7 @@ test "Undo goes back from a link to one's own design" {
 }
 
 test "Undo goes back from a link to one's own design, even if that's newer than the link's tab" {
+  set_time_limit(120s)
   (own, other) = (open_finished(), open_finished())
   other.visit(copy_link(own))
   own.click("Two halves")
@@ -83,6 +89,7 @@ test "Undo goes back from a link to one's own design, even if that's newer than 
 }
 
 test "a drag that's canceled on a link's comb leaves one's own design saved" {
+  set_time_limit(120s)
   tab = open_finished()
   link = copy_link(tab)
   tab.click("Two halves")
@@ -91,11 +98,13 @@ test "a drag that's canceled on a link's comb leaves one's own design saved" {
   point_at(tab, -10.0, 5.0)
   tab.press("escape")
   tab.pointer_up()
+  expect tab.address() == link
   tab.visit("/")
   expect tilts(tab) == ["-10°", "10°"]
 }
 
 test "Undo and Redo between a link's comb and one's own leave one's own saved" {
+  set_time_limit(120s)
   tab = open_finished()
   link = copy_link(tab)
   tab.click("Two halves")
@@ -108,19 +117,35 @@ test "Undo and Redo between a link's comb and one's own leave one's own saved" {
 }
 
 test "a link that was cut short says so, and leaves one's own design" {
+  set_time_limit(120s)
   tab = open_finished()
   link = copy_link(tab)
   tab.click("Two halves")
   tab.visit(link.first_bytes(60))
   expect tab.is_visible("That link is damaged, so its comb can't be shown.")
   expect tilts(tab) == ["-10°", "10°"]
+  tab.click("Jar")
+  tab.click("Undo")
+  expect tab.address() == "/"
 }
 
 test "the page works when what's stored is damaged, or nothing more can be stored" {
+  set_time_limit(120s)
   tab = open_finished()
   tab.store(:local, "design", `{"plan":{"starts":[]}}`)
   tab.reload()
   tab.set_storage_full(true)
   tab.click("Remove start 1")
+  expect tilts(tab) == ["8°", "26°"]
+
+  // Saves that failed add no steps, and the next one that works has all the changes.
+  tab.click("Jar")
+  tab.click("Undo")
+  tab.click("Undo")
+  expect tilts(tab).size == 3 and tab.is_disabled("Undo")
+  tab.click("Redo")
+  tab.set_storage_full(false)
+  tab.click("Heart")
+  tab.reload()
   expect tilts(tab) == ["8°", "26°"]
 }

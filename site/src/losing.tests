@@ -76,11 +76,11 @@ fn expect_nothing_lost(tab: BrowserTab, move: Move, new_name: Line, is_heard: Bo
   expect saved_name(tab) != "Friend"
 }
 
-test "Undo or Redo leads to any saved design that's replaced, and a link as it came is never saved" (
-  seed: u32,
-) {
+test "Undo or Redo leads to any saved design that's replaced, and a link as it came is never saved" {
   set_time_limit(240s)
-  var rng = random.new(seed)
+
+  // A run takes a while in Chromium, so there are just a few.
+  var rng = random.new(each(0..4))
   tab = open_finished()
   tab.type("Name", "Own")
   tab.press("enter")

@@ -7,37 +7,61 @@ import ./rules/design { Design }
 import ./rules/examples { Example }
 import ./rules/link
 
-live saved = storage.slot("design", Example.three_ways.design())
-pub var design = linked_design() else @saved.value
+// What this tab shows, and what the browser has saved as far as this tab knows. They differ when a
+// link is opened or another tab has saved. Taking back an edit puts both of them back.
+data Step { shown: Design, saved: Design }
 
-var history = History<Design>.new()
+fn step_of(design: Design) -> Step { Step { shown: design, saved: design } }
 
-// The design as it was before the gesture that's under way, such as a drag.
-var before_gesture: Design? = none
+live slot = storage.slot("design", Example.three_ways.design())
+var now = Step { shown: linked_design() else @slot.value, saved: @slot.value }
+pub live design = @now.shown
 
-live has_unrecorded_change = @before_gesture is some(before) and before != @design
+var history = History<Step>.new()
+
+// How things were before the gesture that's under way, such as a drag.
+var before_gesture: Step? = none
+
+live has_unrecorded_change = @before_gesture is some(before) and before != @now
 pub live can_undo = @has_unrecorded_change or @history.can_undo()
 pub live can_redo = not @has_unrecorded_change and @history.can_redo()
 
 fn linked_design() -> Design? { link.decode(try router.query("comb")) }
 
 task welcome_link {
-  if router.query("comb") is none { return }
-  if linked_design() is none {
+  code = router.query("comb") else return
+  (first, is_damaged) = (@design, linked_design() is none)
+  if is_damaged {
     toasts.show("That link is damaged, so its comb can't be shown.", kind: :warning)
-  } else if @saved.found is some(own) {
-    @history.record(own)
+  } else if @slot.found is some(own) {
+    @history.record(step_of(own))
+  }
+
+  // A link's comb isn't saved, so a reload needs its address for just as long as it's showing.
+  loop {
+    await until @design != first
+    router.replace("/")
+    if is_damaged { return }
+    await until @design == first
+    router.replace("?comb={code}")
   }
 }
 
-// Only a change is saved, so that looking at a friend's link doesn't replace one's own design.
-task keep_changes {
-  loop {
-    kept = @design
-    await until @design != kept
-    @saved.set(@design)
-    if router.query("comb") is not none { router.replace("/") }
-  }
+// This is the only place that saves, and it never replaces a design that this tab doesn't know of.
+fn go_to(step: Step) {
+  known = @now.saved
+  @now = step
+  if step.saved == known { return }
+  @slot.change(it => if it == known { it = step.saved })
+}
+
+// An edit is about to replace the saved design. If another tab put it there, Undo gets a step to it.
+fn catch_up() {
+  @slot.read_again()
+  if @slot.value == @now.saved { return }
+  finish_gesture()
+  @history.record(step_of(@slot.value))
+  @now.saved = @slot.value
 }
 
 // Makes a change that's a step by itself.
@@ -49,25 +73,32 @@ pub fn change(make_change: fn(edit Design)) {
 
 // Makes one of the many changes in a gesture, which are undone together.
 pub fn adjust(make_change: fn(edit Design)) {
-  if @before_gesture is none { @before_gesture = @design }
-  var next = @design
+  var next = copy @design
   make_change(edit next)
-  @design = next
+  if next == @design { return }
+  catch_up()
+  before = @before_gesture else @now
+  @before_gesture = before
+  go_to(if next == before.shown { before } else { step_of(next) })
 }
 
 pub fn finish_gesture() {
   before = @before_gesture.take() else return
-  if before != @design { @history.record(before) }
+  if before != @now { @history.record(before) }
 }
 
-pub fn cancel_gesture() { @design = @before_gesture.take() else return }
+pub fn cancel_gesture() { go_to(@before_gesture.take() else return) }
 
 pub fn undo() {
   finish_gesture()
-  @history.undo(edit @design)
+  var step = copy @now
+  @history.undo(edit step)
+  go_to(step)
 }
 
 pub fn redo() {
   finish_gesture()
-  @history.redo(edit @design)
+  var step = copy @now
+  @history.redo(edit step)
+  go_to(step)
 }
