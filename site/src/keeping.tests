@@ -116,6 +116,28 @@ test "Undo and Redo between a link's comb and one's own leave one's own saved" {
   expect tilts(tab) == ["-10°", "10°"]
 }
 
+test "an edit says so if it replaces a saved design that wasn't showing, and only then" {
+  set_time_limit(120s)
+  warning = "This replaces the comb that you had saved. Undo leads back to it, until you leave."
+  tab = open_finished()
+  link = copy_link(tab)
+  tab.visit(link)
+  tab.click("Heart")
+  tab.click("Two halves")
+  expect not tab.is_visible(warning)
+
+  tab.visit(link)
+  expect not tab.is_visible(warning)
+  tab.click("Jar")
+  expect tab.is_visible(warning)
+
+  tab.reload()
+  tab.store(:local, "design", `{"plan":{"starts":[{"at":{"x":0,"y":0}}]}}`)
+  expect not tab.is_visible(warning)
+  tab.click("Drop")
+  expect tab.is_visible(warning)
+}
+
 test "a link that was cut short says so, and leaves one's own design" {
   set_time_limit(120s)
   tab = open_finished()

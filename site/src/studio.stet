@@ -77,6 +77,13 @@ pub fn adjust(make_change: fn(edit Design)) {
   make_change(edit next)
   if next == @design { return }
   catch_up()
+  if @slot.found is some(own) and own != @design {
+    toasts.show(
+      "This replaces the comb that you had saved. Undo leads back to it, until you leave.",
+      kind: :warning,
+    )
+  }
+
   before = @before_gesture else @now
   @before_gesture = before
   go_to(if next == before.shown { before } else { step_of(next) })
