@@ -138,6 +138,17 @@ test "an edit says so if it replaces a saved design that wasn't showing, and onl
   expect tab.is_visible(warning)
 }
 
+// A test can't serve the site from a folder, but it can give the page another path.
+test "editing a link's comb leaves the page at its own path, for a reload and for the next link" {
+  set_time_limit(120s)
+  tab = open_finished()
+  tab.visit("/combs" + copy_link(tab)[1..])
+  tab.click("Jar")
+  expect tab.address() == "/combs"
+  tab.click("Copy link")
+  expect (tab.copied() else "").contains("/combs?comb=")
+}
+
 test "a link that was cut short says so, and leaves one's own design" {
   set_time_limit(120s)
   tab = open_finished()
