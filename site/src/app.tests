@@ -45,6 +45,12 @@ test "on a phone nothing spills sideways, and the picture stays in sight of the 
   expect not picture.overlaps(tab.bounding_box("Paper"))
 }
 
+const document: [u8] = embed "../index.html"
+
+test "the document asks for nothing at the top of the host, so the site works in any folder" {
+  expect document.contains(`href="`) and not document.contains(`="/`)
+}
+
 test "aimless use breaks nothing" {
   set_time_limit(120s)
   open_finished().run_random_steps(60)

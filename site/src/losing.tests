@@ -1,5 +1,5 @@
-// Whatever is done, in whatever order, it mustn't cost anyone the design that they had saved. Each
-// design here is known by its name.
+// Whatever is done, in whatever order, it mustn't cost anyone the design that they had saved, or
+// the page's address. Each design here is known by its name.
 import json
 import random
 import test_tabs { BrowserTab, wait }
@@ -67,13 +67,14 @@ fn expect_nothing_lost(tab: BrowserTab, move: Move, new_name: Line, is_heard: Bo
     }
     :save_elsewhere => tab.store(:local, "design", json.encode(named(new_name)), is_heard: is_heard)
     :open_link => {
-      tab.visit("/?comb={link.encode(named("Friend"))}")
+      tab.visit("/combs?comb={link.encode(named("Friend"))}")
       wait(100ms)
       expect saved_name(tab) == before
     }
   }
 
   expect saved_name(tab) != "Friend"
+  expect tab.address().cut('?').0 == "/combs"
 }
 
 test "Undo or Redo leads to any saved design that's replaced, and a link as it came is never saved" {
@@ -82,6 +83,7 @@ test "Undo or Redo leads to any saved design that's replaced, and a link as it c
   // A run takes a while in Chromium, so there are just a few.
   var rng = random.new(each(0..4))
   tab = open_finished()
+  tab.visit("/combs")
   tab.type("Name", "Own")
   tab.press("enter")
 
