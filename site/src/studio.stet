@@ -1,4 +1,5 @@
 // The design that's being worked on. Every change to it goes through here.
+import browser
 import router
 import storage
 import extra/undo { History }
@@ -40,7 +41,7 @@ task welcome_link {
   // A link's comb isn't saved, so a reload needs its address for just as long as it's showing.
   loop {
     await until @design != first
-    router.replace("/")
+    router.replace(Href.on_this_site(window.location.pathname) else "./")
     if is_damaged { return }
     await until @design == first
     router.replace("?comb={code}")
