@@ -131,3 +131,17 @@ test "a pin that was deleted in the middle of its drag isn't still held when Und
   point_at(tab, 5.0, 33.0)
   expect place_of(tab, "Start 3") == (3.0, 33.0)
 }
+
+test "a pin that's held through Undo doesn't move the comb that comes back, or cost the way forward" {
+  tab = open_finished()
+  tab.click("Hanging")
+  press_at(tab, -44.0, -50.0)
+  point_at(tab, -10.0, 5.0)
+  tab.press("ctrl+z")
+  tab.press("ctrl+z")
+  point_at(tab, -11.0, 5.0)
+  tab.pointer_up()
+  expect place_of(tab, "Start 1") == (-31.0, -19.0)
+  tab.click("Redo")
+  expect tilts(tab) == ["12°", "-8°", "20°"]
+}
