@@ -145,3 +145,22 @@ test "a pin that's held through Undo doesn't move the comb that comes back, or c
   tab.click("Redo")
   expect tilts(tab) == ["12°", "-8°", "20°"]
 }
+
+test "once a key has replaced the design, no handle that was being held changes it" {
+  set_time_limit(120s)
+  key = each("ctrl+z", "ctrl+shift+z")
+  tab = open_finished()
+  for example in ["Hanging", "Three ways", "Hanging"] { tab.click(example) }
+  tab.click("Undo")
+  for handle in ["Start 1", "Lever of start 1", "Brood nest"] {
+    tab.hover(handle)
+    tab.pointer_down()
+    tab.press(key)
+    expect tilts(tab) == ["12°", "-8°", "20°"]
+    design = tab.stored(:local, "design")
+    point_at(tab, 20.0, 20.0)
+    tab.pointer_up()
+    expect tab.stored(:local, "design") == design
+    tab.click(if key == "ctrl+z" { "Redo" } else { "Undo" })
+  }
+}
