@@ -30,6 +30,9 @@ var listener = shortcuts.Listener()
 
 fn run_shortcut(key: KeyEvent) {
   shortcut = @listener.press(key, commands) else return
+
+  // A drag belongs to the design that it began in.
+  if shortcut != :cancel_drag { pins.let_go() }
   match shortcut {
     :undo => studio.undo()
     :redo => studio.redo()

@@ -40,7 +40,7 @@ fn follow(event: PointerEvent) {
   studio.adjust(it => handles.drag(edit it, held.original, held.handle, held.from, to))
 }
 
-fn let_go() {
+pub fn let_go() {
   @grip = none
   studio.finish_gesture()
 }
