@@ -1,5 +1,5 @@
 import test_tabs { css }
-import ./helpers { census_of, color_at, open_finished, tilts }
+import ./helpers { census_of, color_at, let_it_paint, open_finished, tilts }
 
 with test_tabs
 
@@ -43,6 +43,14 @@ test "on a phone nothing spills sideways, and the picture stays in sight of the 
   picture = tab.bounding_box(css("canvas"))
   expect picture.y >= 0.0 and picture.width > 280.0
   expect not picture.overlaps(tab.bounding_box("Paper"))
+}
+
+test "the picture stays sharp when its window moves to a sharper screen" {
+  tab = open_finished()
+  expect tab.attribute(css("canvas"), "width") == "632"
+  tab.resize(1280, 800, pixel_ratio: 2.0)
+  let_it_paint()
+  expect tab.attribute(css("canvas"), "width") == "1264"
 }
 
 const document: [u8] = embed "../index.html"
