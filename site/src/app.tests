@@ -53,6 +53,19 @@ test "the picture stays sharp when its window moves to a sharper screen" {
   expect tab.attribute(css("canvas"), "width") == "1264"
 }
 
+test "the canvas has a pixel for each of the screen's, however the window and the screen change" {
+  set_time_limit(120s)
+  tab = open_finished()
+  for (width, ratio) in [
+    (1280, 1.5), (1280, 3.0), (1280, 1.0), (900, 1.0), (360, 2.0), (360, 3.0),
+  ] {
+    tab.resize(width, 800, pixel_ratio: ratio)
+    let_it_paint()
+    pixels = tab.attribute(css("canvas"), "width")?.to_float() else panic("it has no width")
+    expect (pixels / ratio - tab.bounding_box(css("canvas")).width).abs() < 1.0
+  }
+}
+
 const document: [u8] = embed "../index.html"
 
 test "the document asks for nothing at the top of the host, so the site works in any folder" {
