@@ -18,11 +18,18 @@ pub view Easel(shows_pins: Bool) {
     if @pixels > 0 { picture.paint(canvas, @pixels, hive.scene) }
   }
 
+  fn measure(canvas: HTMLCanvasElement) {
+    @pixels = (F64(canvas.client_width) * window.device_pixel_ratio).round().to_int_clamped(0, 2400)
+  }
+
   fn watch_size(canvas: HTMLCanvasElement) {
-    ResizeObserver(_ => {
-      @pixels =
-        (F64(canvas.client_width) * window.device_pixel_ratio).round().to_int_clamped(0, 2400)
-    }).observe(canvas)
+    ResizeObserver(_ => measure(canvas)).observe(canvas)
+
+    // On another screen, the canvas can be the same size and yet need more pixels.
+    loop {
+      _ = await window.match_media("(resolution: {window.device_pixel_ratio}dppx)").next_change()
+      measure(canvas)
+    }
   }
 
   <div
@@ -34,7 +41,7 @@ pub view Easel(shows_pins: Bool) {
       id="picture"
       role="img"
       aria-label="A backlit honeycomb. Its outline is: {studio.design.outline.label}."
-      on.mount={watch_size(element)}
+      on.mount={await watch_size(element)}
     ></canvas>
     if shows_pins { <Pins/> }
     if not hive.is_sound {
