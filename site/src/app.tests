@@ -45,6 +45,13 @@ test "on a phone nothing spills sideways, and the picture stays in sight of the 
   expect not picture.overlaps(tab.bounding_box("Paper"))
 }
 
+test "on a small phone that's held sideways, the pins don't bury the picture" {
+  tab = open_finished()
+  tab.resize(667, 331)
+  expect tab.bounding_box(css("canvas")).width > 200.0
+  expect not tab.bounding_box("Start 3").overlaps(tab.bounding_box("Brood nest"))
+}
+
 test "the picture stays sharp when its window moves to a sharper screen" {
   tab = open_finished()
   expect tab.attribute(css("canvas"), "width") == "632"
