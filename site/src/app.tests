@@ -52,6 +52,18 @@ test "on a small phone that's held sideways, the pins don't bury the picture" {
   expect not tab.bounding_box("Start 3").overlaps(tab.bounding_box("Brood nest"))
 }
 
+test "in a window of any shape, the picture is large enough to work on, and nothing spills" {
+  set_time_limit(120s)
+  tab = open_finished()
+  for width in [320, 568, 671, 672, 1087, 1088] {
+    for height in [320, 480, 481, 800] {
+      tab.resize(width, height)
+      expect 0.45 * F64(min(width, height)) < tab.bounding_box(css("canvas")).width < F64(height)
+      expect not tab.overflows_horizontally(css("html"))
+    }
+  }
+}
+
 test "the picture stays sharp when its window moves to a sharper screen" {
   tab = open_finished()
   expect tab.attribute(css("canvas"), "width") == "632"
