@@ -97,6 +97,10 @@ small { color: var(--muted-foreground); }
   .finishing section { border-top: 1px solid var(--border); }
 }
 
+@media (width < 68rem) and (height <= 30rem) {
+  .stage { height: 100dvh; }
+}
+
 @media (width < 42rem) {
   .workshop { display: block; }
 
@@ -109,4 +113,10 @@ small { color: var(--muted-foreground); }
   }
 
   .panel * { scroll-margin-top: 58svh; }
+}
+
+/* If it's short as well, there's no room for both, so the picture scrolls with the panels. */
+@media (width < 42rem) and ((height <= 30rem) or (orientation: landscape)) {
+  .stage { position: static; height: min(100vw + 5rem, 100svh); }
+  .panel * { scroll-margin-top: 0; }
 }

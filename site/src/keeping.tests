@@ -103,6 +103,18 @@ test "a drag that's canceled on a link's comb leaves one's own design saved" {
   expect tilts(tab) == ["-10°", "10°"]
 }
 
+test "a letter that's typed on a link's label and deleted again leaves one's own design saved" {
+  set_time_limit(120s)
+  tab = open_finished()
+  link = copy_link(tab)
+  tab.click("Two halves")
+  tab.visit(link)
+  tab.type("Name", "O")
+  tab.press("backspace")
+  tab.visit("/")
+  expect tilts(tab) == ["-10°", "10°"]
+}
+
 test "Undo and Redo between a link's comb and one's own leave one's own saved" {
   set_time_limit(120s)
   tab = open_finished()

@@ -65,6 +65,14 @@ fn catch_up() {
   @now.saved = @slot.value
 }
 
+fn warn_if_replacing() {
+  if @slot.found is none or @now.saved == @now.shown { return }
+  toasts.show(
+    "This replaces the comb that you had saved. Undo leads back to it, until you leave.",
+    kind: :warning,
+  )
+}
+
 // Makes a change that's a step by itself.
 pub fn change(make_change: fn(edit Design)) {
   finish_gesture()
@@ -78,15 +86,11 @@ pub fn adjust(make_change: fn(edit Design)) {
   make_change(edit next)
   if next == @design { return }
   catch_up()
-  if @slot.found is some(own) and own != @design {
-    toasts.show(
-      "This replaces the comb that you had saved. Undo leads back to it, until you leave.",
-      kind: :warning,
-    )
-  }
-
+  if @before_gesture is none { warn_if_replacing() }
   before = @before_gesture else @now
   @before_gesture = before
+
+  // A gesture that comes back to where it began is no edit.
   go_to(if next == before.shown { before } else { step_of(next) })
 }
 
