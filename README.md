@@ -9,6 +9,13 @@ Bees start a comb in several places, at different angles. Where the patches join
 
 It's written in Stet, whose pages are experimental. It has only been tried in Chromium.
 
+## Questions for the owner
+
+1. **Should the browser keep more than one design?** It keeps one. Once you edit a friend's link and leave the page, your own is gone, unless you had copied its link. A list of saved designs would prevent that.
+2. **Is the minimum a distance between centers, or the width of a drawn cell?** It's the distance, so a drawn cell can be about a twelfth narrower. Making it the width would change the combs of saved designs and links.
+3. **Should a corner that's too slight to see count?** It does, so once in a while a cell that's marked 7 looks like a hexagon. Evening those out would change saved combs too.
+4. **Should an odd cell be marked if the outline cuts it?** It isn't, even if only one corner is cut off. It could be marked with the sides that it had before the cut.
+
 ## Using it
 
 - **Begin** with an example or a surprise, and choose one of eight outlines.
@@ -46,12 +53,12 @@ A corner counts however slight it is. Until relaxing ends, a few are flat or den
 **It isn't the least width of a drawn cell.** Corners are drawn in a little, so that short walls can be seen, and that can leave a cell narrower than the minimum. In random plans, about 1 finished comb in 80 had such a cell, and about 1 in 5 had one at some moment before relaxing ended. The narrowest that a search of some 140,000 plans found was 8.5% under. These widths are between the middles of the walls, and the opening that's painted inside them is 13% smaller.
 
 - **Proved:** no two centers are ever closer than the minimum, as cells are added, as they relax, and in the comb that's drawn (`ground.stet`, `seams.stet`, `builder.stet`).
-- **Only tested:** that each cell is at least nine tenths of the minimum across at its narrowest, and has at least the area of a circle as wide as the minimum. So is that a gap with room does get a cell.
+- **Only tested:** that each cell is at least nine tenths of the minimum across at its narrowest, and has at least the area of a circle as wide as the minimum. So is that a gap with room gets a cell when the patches meet. Drone cells need more room than the minimum, in proportion to their width, so a wider gap beside them may get none.
 
 ### Cells away from the meeting lines stay regular
 
 - **Proved:** a cell's center stays where its patch put it, unless it touched another patch when they met, or touched a cell that did. Relaxing adds and removes no cell, and changes no cell's patch (`seams.stet`).
-- **Only tested:** finding which cells touch, and the shapes that result. Beyond three cells from where the patches met, every cell is a regular hexagon of its start's width and tilt, to within 0.025 mm.
+- **Only tested:** finding which cells touch, that relaxing evens them out, and the shapes that result. Beyond three cells from where the patches met, every cell is a regular hexagon of its start's width and tilt, to within 0.025 mm.
 
 ### The comb is filled outward, with brood, then pollen, then honey
 
@@ -69,6 +76,7 @@ The controls, dragging, Undo, keeping the design and links are only tested too.
 - `site/src/rules/` has no vars or views. A `plan` is grown into a `sheet` of cell centers (`growth`), which is plugged and relaxed (`seams`), given walls (`neighbors`, `mesh`), cut to an `outline` (`comb`) and filled (`stores`). `builder` runs the geometry as Wasm.
 - `site/src/paint/` draws on the canvas.
 - `studio`, `playback` and `hive`, in `site/src/`, hold the state, and `site/src/views/` has the controls. `hive` reaches the builder through the port in `bees`, so that a test can make it fail.
+- `losing.tests` draws runs of edits, links, Undo and other tabs' saves, and checks that none loses a saved design.
 - `png.tests` and `marks.tests` read pictures back for the page tests.
 
 The page uses Stet's look, icons, toasts, tooltips, shortcuts and extra/undo. It leaves out extra/zoomable, whose drags, double clicks and arrow keys would compete with the pins. It also leaves out extra/data_table, since the starts are a few rows of controls with nothing to sort or filter, and widgets/tabs, since the panels fit beside the picture or scroll under it.
