@@ -83,8 +83,8 @@ small { color: var(--muted-foreground); }
   font-weight: 700;
 }
 
-/* In a narrower window the panels scroll in one column, while the picture stays in sight. */
-@media (width < 68rem) {
+/* In a smaller window the panels scroll in one column, while the picture stays in sight. */
+@media (width < 68rem) or (height <= 30rem) {
   .workshop {
     grid-template:
       "header header" auto
@@ -97,7 +97,7 @@ small { color: var(--muted-foreground); }
   .finishing section { border-top: 1px solid var(--border); }
 }
 
-@media (width < 68rem) and (height <= 30rem) {
+@media (height <= 30rem) {
   .stage { height: 100dvh; }
 }
 
