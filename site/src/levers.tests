@@ -1,0 +1,118 @@
+// Dragging with a mouse and with a finger. Places here are in pixels from the picture's top left.
+import test_tabs { BrowserTab, css, open_blank_tab }
+import ./helpers { census_of, let_it_paint, tilts }
+
+with test_tabs
+
+type Pointer = mouse | finger
+data Pixel { x: F64, y: F64 }
+
+// A page that shows Three ways, on a laptop or on a phone.
+data Hand { tab: BrowserTab, pointer: Pointer }
+
+fn Hand.new(pointer: Pointer) -> Hand {
+  tab = open_blank_tab()
+  tab.set_reduced_motion(true)
+  if pointer == :finger { tab.add_touch_screen() }
+  tab.visit("/")
+  match pointer {
+    :mouse => tab.resize(1440, 900)
+    :finger => tab.resize(390, 800)
+  }
+
+  let_it_paint()
+  Hand { tab, pointer }
+}
+
+fn Hand.press(self, at: Pixel) {
+  match @pointer {
+    :mouse => {
+      @move_to(at)
+      @tab.pointer_down()
+    }
+    :finger => @tab.finger_down(css(".easel"), at.x, at.y)
+  }
+}
+
+fn Hand.move_to(self, at: Pixel) {
+  match @pointer {
+    :mouse => @tab.point_at(css(".easel"), at.x, at.y)
+    :finger => @tab.finger_move(css(".easel"), at.x, at.y)
+  }
+}
+
+fn Hand.let_go(self) {
+  match @pointer {
+    :mouse => @tab.pointer_up()
+    :finger => @tab.finger_up()
+  }
+}
+
+fn Hand.middle_of(self, knob: Str) -> Pixel {
+  (box, picture) = (@tab.bounding_box(knob), @tab.bounding_box(css(".easel")))
+  Pixel { x: box.x + box.width / 2.0 - picture.x, y: box.y + box.height / 2.0 - picture.y }
+}
+
+fn Pixel.plus(self, right: F64, down: F64) -> Pixel { Pixel { x: @x + right, y: @y + down } }
+
+// Where it is after swinging clockwise around a pin, and going `outward` pixels away from it.
+fn Pixel.swung(self, pin: Pixel, degrees: F64, outward: F64 = 0.0) -> Pixel {
+  (right, down) = (@x - pin.x, @y - pin.y)
+  angle = down.atan2(right) + degrees.to_radians()
+  radius = right.hypot(down) + outward
+  pin.plus(radius * angle.cos(), radius * angle.sin())
+}
+
+// Presses to the `right` of the middle of start 2's lever. Returns that place, and the pin's.
+fn Hand.take_lever(self, right: F64) -> (Pixel, Pixel) {
+  (from, pin) = (@middle_of("Lever of start 2").plus(right, 0.0), @middle_of("Start 2"))
+  @press(from)
+  (from, pin)
+}
+
+fn expect_three_ways(tab: BrowserTab) {
+  expect tilts(tab) == ["-14°", "8°", "26°"] and census_of(tab) == [14, 12, 317, 1]
+  expect tab.is_disabled("Undo")
+}
+
+test "a lever that's taken by its edge and nudged by a pixel turns by a degree at most" {
+  hand = Hand(each(Pointer.mouse, Pointer.finger))
+  (from, _) = hand.take_lever(each(12.0, -12.0))
+  hand.move_to(from.plus(0.0, -1.0))
+  hand.let_go()
+  expect tilts(hand.tab) is ["-14°", "7°" | "8°" | "9°", "26°"]
+}
+
+test "pulling a lever straight away from its pin is no edit" {
+  hand = Hand(each(Pointer.mouse, Pointer.finger))
+  (from, pin) = hand.take_lever(12.0)
+  hand.move_to(from.swung(pin, 0.0, outward: 40.0))
+  hand.let_go()
+  expect_three_ways(hand.tab)
+}
+
+test "a lever turns as far as the pointer swings, stops at 30 degrees, and goes back in one step" {
+  hand = Hand(each(Pointer.mouse, Pointer.finger))
+  (from, pin) = hand.take_lever(12.0)
+  for (swing, tilt) in [(10.0, "18°"), (40.0, "30°"), (-15.0, "-7°")] {
+    hand.move_to(from.swung(pin, swing))
+    expect tilts(hand.tab) == ["-14°", tilt, "26°"]
+  }
+
+  hand.let_go()
+  expect tilts(hand.tab) == ["-14°", "-7°", "26°"]
+  hand.tab.click("Undo")
+  expect_three_ways(hand.tab)
+}
+
+test "Escape puts a swung lever back, and it stays there" {
+  hand = Hand(each(Pointer.mouse, Pointer.finger))
+  (from, pin) = hand.take_lever(-12.0)
+  hand.move_to(from.swung(pin, 10.0))
+  expect tilts(hand.tab)[1] == "18°"
+  hand.tab.press("escape")
+  expect_three_ways(hand.tab)
+  hand.move_to(from.swung(pin, 20.0))
+  hand.let_go()
+  expect_three_ways(hand.tab)
+}
