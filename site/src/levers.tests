@@ -116,3 +116,23 @@ test "Escape puts a swung lever back, and it stays there" {
   hand.let_go()
   expect_three_ways(hand.tab)
 }
+
+test "no handle moves for being taken, by whichever side, or for a drag that comes back" {
+  set_time_limit(120s)
+  hand = Hand(each(Pointer.mouse, Pointer.finger))
+  for knob in ["Start 1", "Brood nest", "Lever of start 3"] {
+    middle = hand.middle_of(knob)
+    for (right, down) in [(12.0, 0.0), (-12.0, 0.0), (0.0, 12.0), (0.0, -12.0)] {
+      hand.press(middle.plus(right, down))
+      let_it_paint()
+      expect hand.middle_of(knob) == middle
+      hand.move_to(middle.plus(right - 20.0, down))
+      expect hand.middle_of(knob).x < middle.x - 10.0
+      hand.move_to(middle.plus(right, down))
+      hand.let_go()
+      expect hand.middle_of(knob) == middle
+    }
+  }
+
+  expect_three_ways(hand.tab)
+}
