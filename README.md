@@ -25,6 +25,8 @@ It's written in Stet, whose pages are experimental. It has only been tried in Ch
 - **Mark the odd cells** or trace the meeting lines, add a name, and choose a dark, paper or clear backdrop.
 - **Save picture** downloads what's showing, without the pins, as a PNG that's 2,400 pixels wide. **Copy link** gives an address that grows the same comb.
 
+Taking hold of a pin, a lever or the crown never moves it, wherever you take it. A lever turns by as much as the pointer has swung around its pin since then, the shorter way round, to the nearest degree, and stops at -30° and 30°. A drag that ends where it began is no edit.
+
 The browser keeps one design, which is the last that you edited in any tab. Looking at a link doesn't replace it, and nor does Undo or Redo in a tab that's out of date. An edit in either does, and the page says so. Taking that edit back saves your own design again, and one more Undo shows it. Undo goes back 1,000 steps, and lasts until you leave the page.
 
 The comb is grown past the outline and then cut to it. Cells that the outline cuts are drawn, but aren't marked or counted. If two starts are too close for both to have a cell, the later one doesn't grow, and the list of starts says so. The minimum is a share of the worker width, so it changes with that. It spaces the cells' centers, and a drawn cell can be a little narrower (see below).

@@ -120,7 +120,10 @@ test "Escape puts a swung lever back, and it stays there" {
 test "no handle moves for being taken, by whichever side, or for a drag that comes back" {
   set_time_limit(120s)
   hand = Hand(each(Pointer.mouse, Pointer.finger))
-  for knob in ["Start 1", "Brood nest", "Lever of start 3"] {
+
+  // Here no two knobs overlap, even on a phone.
+  hand.tab.click("Two halves")
+  for knob in ["Start 1", "Brood nest", "Lever of start 2"] {
     middle = hand.middle_of(knob)
     for (right, down) in [(12.0, 0.0), (-12.0, 0.0), (0.0, 12.0), (0.0, -12.0)] {
       hand.press(middle.plus(right, down))
@@ -134,5 +137,6 @@ test "no handle moves for being taken, by whichever side, or for a drag that com
     }
   }
 
+  hand.tab.click("Undo")
   expect_three_ways(hand.tab)
 }

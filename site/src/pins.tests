@@ -46,7 +46,7 @@ test "a pin follows a drag, stops at the frame, and goes back in one step" {
   expect place_of(tab, "Start 1") == (-31.0, -19.0) and census_of(tab) == before
 }
 
-test "a lever points at the pointer, as far as 30 degrees" {
+test "a lever that's taken by its middle points at the pointer, as far as 30 degrees" {
   tab = open_finished()
   tab.hover("Lever of start 3")
   tab.pointer_down()

@@ -14,11 +14,18 @@ pub fn drag(edit design: Design, original: Design, handle: Handle, from: Point, 
       design.plan.starts[index].at = shifted(original.plan.starts[index].at, right, down)
     :nest => design.nest.at = shifted(original.nest.at, right, down)
     :lever(index) => {
-      pin = design.plan.starts[index].at
-      lean = F64(to.x - pin.x).atan2(F64(pin.y - to.y)).to_degrees()
-      design.plan.starts[index].tilt = lean.round().to_int_clamped(-most_tilt, most_tilt)
+      start = original.plan.starts[index]
+      tilt = F64(start.tilt) + swing(start.at, from, to)
+      design.plan.starts[index].tilt = tilt.round().to_int_clamped(-most_tilt, most_tilt)
     }
   }
+}
+
+// How many degrees a pointer has swung clockwise around a pin, the shorter way round.
+fn swing(pin: Spot, from: Point, to: Point) -> F64 {
+  (from_x, from_y) = (from.x - pin.x, from.y - pin.y)
+  (to_x, to_y) = (to.x - pin.x, to.y - pin.y)
+  F64(from_x * to_y - from_y * to_x).atan2(F64(from_x * to_x + from_y * to_y)).to_degrees()
 }
 
 // Follows an arrow key, by a millimeter or a degree.
