@@ -140,3 +140,11 @@ test "no handle moves for being taken, by whichever side, or for a drag that com
   hand.tab.click("Undo")
   expect_three_ways(hand.tab)
 }
+
+test "a finger that nudges a lever by its edge doesn't add a start" {
+  hand = Hand(:finger)
+  (from, pin) = hand.take_lever(12.0)
+  hand.move_to(from.swung(pin, -12.0))
+  hand.let_go()
+  expect tilts(hand.tab) == ["-14°", "-4°", "26°"]
+}
