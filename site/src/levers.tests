@@ -148,3 +148,25 @@ test "a finger that nudges a lever by its edge doesn't add a start" {
   hand.let_go()
   expect tilts(hand.tab) == ["-14°", "-4°", "26°"]
 }
+
+// The browser takes a short drag for a tap, and sends a click to where the finger came down.
+test "a drag of any knob, however short, is one edit and adds no start, though a tap adds one" {
+  set_time_limit(120s)
+  hand = Hand(each(Pointer.mouse, Pointer.finger))
+  for (knob, edge) in [("Start 1", 19.0), ("Brood nest", -20.0), ("Lever of start 2", -12.0)] {
+    middle = hand.middle_of(knob)
+    for distance in [4.0, 12.0, 30.0] {
+      shift = if edge > 0.0 { -distance } else { distance }
+      hand.press(middle.plus(edge, 0.0))
+      hand.move_to(middle.plus(edge + shift, 0.0))
+      hand.let_go()
+      expect tilts(hand.tab).size == 3 and hand.middle_of(knob) != middle
+      hand.tab.click("Undo")
+      expect_three_ways(hand.tab)
+    }
+  }
+
+  hand.press(hand.middle_of("Start 1").plus(0.0, 60.0))
+  hand.let_go()
+  expect tilts(hand.tab).size == 4
+}
