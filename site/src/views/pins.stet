@@ -76,6 +76,9 @@ fn add_start(at: Point) {
 }
 
 pub view Pins() {
+  // A finger's short drag ends with a click where it began, which its knob may have left by then.
+  var was_comb_pressed = false
+
   // Undo or Delete can take a pin away in the middle of a drag, which then never hears of its end.
   task end_orphaned_drag {
     restart on studio.design.plan.starts.size
@@ -87,7 +90,8 @@ pub view Pins() {
   <div
     class="pins"
     role="presentation"
-    on.click={if event.target_is_self { add_start(place_of(event)) }}
+    on.pointerdown={@was_comb_pressed = event.target_is_self}
+    on.click={if event.target_is_self and @was_comb_pressed { add_start(place_of(event)) }}
   >
     <Placed at={studio.design.nest.at}>
       <Knob
