@@ -170,3 +170,12 @@ test "a drag of any knob, however short, is one edit and adds no start, though a
   hand.let_go()
   expect tilts(hand.tab).size == 4
 }
+
+test "a lever is true to the pointer's swing however far the pointer is from the picture" {
+  hand = Hand(:mouse)
+  hand.tab.resize(700, 1800)
+  let_it_paint()
+  (from, pin) = hand.take_lever(-12.0)
+  hand.move_to(from.swung(pin, -10.0, outward: 700.0))
+  expect tilts(hand.tab) == ["-14°", "-2°", "26°"]
+}
