@@ -1,13 +1,20 @@
 // The things on the picture that can be taken hold of, and what moving each one does to a design.
 import ./design { Design }
 import ./plan { Spot, most_tilt }
-import ./point { Point, units_per_mm }
+import ./point { units_per_mm }
 
 // A lever stands up from a start's pin, and leans by its tilt.
 pub type Handle = pin(Size) | lever(Size) | nest
 
+// Where a pointer is, in the comb's units. Unlike a Point, it can be any distance from the comb.
+pub data Place { x: Int, y: Int }
+
+pub fn Place.nearest(x: F64, y: F64) -> Place {
+  Place { x: x.round().to_int_clamped(), y: y.round().to_int_clamped() }
+}
+
 // Follows a pointer that has gone `from` one place `to` another, since the design was `original`.
-pub fn drag(edit design: Design, original: Design, handle: Handle, from: Point, to: Point) {
+pub fn drag(edit design: Design, original: Design, handle: Handle, from: Place, to: Place) {
   (right, down) = (to.x - from.x, to.y - from.y)
   match handle {
     :pin(index) =>
@@ -22,7 +29,7 @@ pub fn drag(edit design: Design, original: Design, handle: Handle, from: Point, 
 }
 
 // How many degrees a pointer has swung clockwise around a pin, the shorter way round.
-fn swing(pin: Spot, from: Point, to: Point) -> F64 {
+fn swing(pin: Spot, from: Place, to: Place) -> F64 {
   (from_x, from_y) = (from.x - pin.x, from.y - pin.y)
   (to_x, to_y) = (to.x - pin.x, to.y - pin.y)
   F64(from_x * to_y - from_y * to_x).atan2(F64(from_x * to_x + from_y * to_y)).to_degrees()

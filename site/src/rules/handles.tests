@@ -10,9 +10,10 @@ fn handles_of(design: Design) -> List<Handle> {
 
 test "a handle is where it was whenever the pointer is back where it took hold" (
   original: Design,
-  from: Point,
-  detour: Point,
+  first: (i16, i16),
+  second: (i16, i16),
 ) {
+  (from, detour) = (Place { x: first.0, y: first.1 }, Place { x: second.0, y: second.1 })
   for handle in handles_of(original) {
     var design = copy original
     drag(edit design, original, handle, from, from)
@@ -23,10 +24,10 @@ test "a handle is where it was whenever the pointer is back where it took hold" 
   }
 }
 
-// A place from 5 to 130 mm from a pin, in a direction that's clockwise from straight up.
-fn somewhere_toward(degrees: F64, pin: Spot, edit rng: random.Rng) -> Point {
-  (angle, radius) = (degrees.to_radians(), F64(rng.between(500, 13_000)))
-  Point.nearest(F64(pin.x) + radius * angle.sin(), F64(pin.y) - radius * angle.cos())
+// A place from 5 mm to a meter from a pin, in a direction that's clockwise from straight up.
+fn somewhere_toward(degrees: F64, pin: Spot, edit rng: random.Rng) -> Place {
+  (angle, radius) = (degrees.to_radians(), 500.0 * (200.0).pow(rng.float()))
+  Place.nearest(F64(pin.x) + radius * angle.sin(), F64(pin.y) - radius * angle.cos())
 }
 
 test "wherever a lever is taken, it turns by the pointer's swing, the shorter way round" (
@@ -47,4 +48,10 @@ test "wherever a lever is taken, it turns by the pointer's swing, the shorter wa
     expected.plan.starts[index].tilt = (start.tilt + swing).clamp(-30, 30)
     expect design == expected
   }
+}
+
+test "a pointer that's right on the pin, or hasn't moved from beside it, hasn't swung" {
+  (pin, below) = (Place { x: 0, y: -1 }, Place { x: 0, y: 0 })
+  (from, to) = each((below, below), (Place { x: -300, y: -800 }, pin))
+  expect swing(Spot(pin.x, pin.y), from, to) == 0.0
 }

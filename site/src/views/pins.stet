@@ -6,21 +6,21 @@ import widgets/toasts
 import ../hive
 import ../paint/label { picture_reach }
 import ../rules/design { Design }
-import ../rules/handles { Handle }
+import ../rules/handles { Handle, Place }
 import ../rules/plan { Spot, most_starts }
 import ../rules/point { Point }
 import ../rules/starts
 import ../studio
 
-data Grip { pointer: Int, handle: Handle, from: Point, original: Design }
+data Grip { pointer: Int, handle: Handle, from: Place, original: Design }
 
 var grip: Grip? = none
 
 // The place in the comb that a pointer is over.
-fn place_of(event: PointerEvent) -> Point {
+fn place_of(event: PointerEvent) -> Place {
   box = page.rect("#picture") else panic("there's no picture")
   scale = 2.0 * picture_reach / box.width
-  Point.nearest(
+  Place.nearest(
     (event.client_x - box.x) * scale - picture_reach,
     (event.client_y - box.y) * scale - picture_reach,
   )
@@ -66,8 +66,8 @@ fn press_key(handle: Handle, event: KeyEvent) {
   }
 }
 
-fn add_start(at: Point) {
-  if not hive.comb.contains(at) { return }
+fn add_start(at: Place) {
+  if not hive.comb.contains(Point.nearest(F64(at.x), F64(at.y))) { return }
   if studio.design.plan.starts.size == most_starts {
     toasts.show("A comb can have {most_starts} starts. Remove one to add another.")
   }
