@@ -9,13 +9,6 @@ Bees start a comb in several places, at different angles. Where the patches join
 
 It's written in Stet, whose pages are experimental. It has only been tried in Chromium.
 
-## Questions for the owner
-
-1. **Should the browser keep more than one design?** It keeps one. Once you edit a friend's link and leave the page, your own is gone, unless you had copied its link. A list of saved designs would prevent that.
-2. **Is the minimum a distance between centers, or the width of a drawn cell?** It's the distance, so a drawn cell can be about a twelfth narrower. Making it the width would change the combs of saved designs and links.
-3. **Should a corner that's too slight to see count?** It does, so once in a while a cell that's marked 7 looks like a hexagon. Evening those out would change saved combs too.
-4. **Should an odd cell be marked if the outline cuts it?** It isn't, even if only one corner is cut off. It could be marked with the sides that it had before the cut.
-
 ## Using it
 
 - **Begin** with an example or a surprise, and choose one of eight outlines.
@@ -27,9 +20,11 @@ It's written in Stet, whose pages are experimental. It has only been tried in Ch
 
 Taking hold of a pin, a lever or the crown never moves it, wherever you take it. A lever turns by as much as the pointer has swung around its pin since then, the shorter way round, to the nearest degree, and stops at -30° and 30°. A drag that ends where it began is no edit.
 
-The browser keeps one design, which is the last that you edited in any tab. Looking at a link doesn't replace it, and nor does Undo or Redo in a tab that's out of date. An edit in either does, and the page says so. Taking that edit back saves your own design again, and one more Undo shows it. Undo goes back 1,000 steps, and lasts until you leave the page.
+The browser keeps one design, which is the last that you edited in any tab. Looking at a link doesn't replace it, and nor does Undo or Redo in a tab that's out of date. An edit in either does, and the page says so. Taking that edit back saves your own design again, and one more Undo shows it. Undo goes back 1,000 steps, and lasts until you leave the page. A link is the way to keep another design, so **copy the link to yours before you edit someone else's.**
 
-The comb is grown past the outline and then cut to it. Cells that the outline cuts are drawn, but aren't marked or counted. If two starts are too close for both to have a cell, the later one doesn't grow, and the list of starts says so. The minimum is a share of the worker width, so it changes with that. It spaces the cells' centers, and a drawn cell can be a little narrower (see below).
+The comb is grown past the outline and then cut to it. A cell that the outline cuts is drawn, but is neither marked nor counted, even if it loses only one corner.
+
+If two starts are too close for both to have a cell, the later one doesn't grow, and the list of starts says so. Any other start whose point is outside the outline still grows, and the list has a note that its patch shows only where it grows in. A point that's right on the outline isn't outside it.
 
 ## The rules that it keeps
 
@@ -46,7 +41,7 @@ The proofs are about `builder.build`, which gives the page its comb, and the fun
 - **Proved:** a cell's sides are just those of its closed shape, the four totals count cells by their corners, and the cells picked for marking are just those without six. A cell that's counted has all its corners inside the outline (`cell.stet`, `census.stet`, `comb.stet`).
 - **Only tested:** that just the cells that the outline crosses are left uncounted, and the painting. Page tests read the marks and the totals back, and compare them with a count of each cell's neighbors, when the comb is finished, after edits and Undo, and during relaxing. They read the numerals 4, 5, 7, 8 and 9 too.
 
-A corner counts however slight it is. Until relaxing ends, a few are flat or dented. In a finished comb they nearly always bend by 10° or more, and the slightest that's known bends by 3°.
+A corner counts however slight it is, so once in a while a cell that's marked 7 looks like a hexagon. Until relaxing ends, a few corners are flat or dented. In a finished comb they nearly always bend by 10° or more, and the slightest that's known bends by 3°.
 
 ### A new cell is added only where there's room for the minimum size
 
