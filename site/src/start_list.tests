@@ -1,5 +1,5 @@
-import test_tabs { css }
-import ./helpers { census_of, open_finished, tilts }
+import test_tabs { BrowserTab, css }
+import ./helpers { census_of, open_finished, place_of, point_at, press_at, tilts }
 
 with test_tabs
 
@@ -34,4 +34,67 @@ test "up to eight starts can be added, and each has room" {
   for _ in 0..5 { tab.click("Add a start") }
   expect Set.of(tilts(tab)).size == 8 and tab.is_disabled("Add a start")
   expect tab.count(css(".starts .warning")) == 0
+}
+
+fn remarks(tab: BrowserTab) -> List<Text> { tab.texts(css(".starts small")) }
+
+fn notes_for(numbers: [Int]) -> List<Text> {
+  numbers.map(n => "Start {n} is outside the outline. Its patch shows only where it grows in.")
+}
+
+fn open_patchwork_heart() -> BrowserTab {
+  tab = open_finished()
+  tab.click("Patchwork")
+  tab.click("Heart")
+  tab
+}
+
+test "just the starts outside the outline have a note, which is no error and moves nothing" {
+  tab = open_finished()
+  tab.click("Patchwork")
+  expect remarks(tab) == []
+  tab.click("Heart")
+  expect remarks(tab) == notes_for([1, 4, 6]) and census_of(tab) == [26, 22, 439, 0]
+  expect tab.count(css(".starts .warning, .starts [role=alert]")) == 0
+  expect place_of(tab, "Start 4") == (-42.0, 40.0)
+  tab.click("Wild")
+  expect remarks(tab) == notes_for([4, 6])
+
+  tab.click("Remove start 1")
+  expect remarks(tab) == notes_for([3, 5])
+}
+
+test "a note goes as its pin is dragged in, leaves the picture in place, and comes back with Undo" {
+  tab = open_patchwork_heart()
+  tab.resize(each(1440, 390), 800)
+  picture = tab.bounding_box(css("canvas"))
+  press_at(tab, -42.0, 40.0)
+  point_at(tab, -20.0, 15.0)
+  expect remarks(tab) == notes_for([1, 6]) and tab.bounding_box(css("canvas")) == picture
+  tab.pointer_up()
+  expect remarks(tab) == notes_for([1, 6]) and place_of(tab, "Start 4") == (-20.0, 15.0)
+  tab.click("Undo")
+  expect remarks(tab) == notes_for([1, 4, 6])
+}
+
+test "a start that's outside and has no room has only the warning" {
+  tab = open_patchwork_heart()
+  press_at(tab, 42.0, 40.0)
+  point_at(tab, -42.0, 40.0)
+  tab.pointer_up()
+  expect remarks(tab)
+    == notes_for([1, 4]) + ["Start 6 has no room for a cell. Move it away from the others."]
+}
+
+test "a start that's right on the outline has no note, on either side, until it steps out" {
+  tab = open_finished()
+  tab.click("Island")
+  tab.click("Hexagon")
+  expect place_of(tab, "Start 2") == (56.0, 0.0) and place_of(tab, "Start 5") == (-56.0, 0.0)
+
+  // These four are half a millimeter beyond the sloping sides.
+  expect remarks(tab) == notes_for([3, 4, 6, 7])
+  tab.press_in("Start 2", "right")
+  tab.press_in("Start 5", "left")
+  expect remarks(tab) == notes_for([2, 3, 4, 5, 6, 7])
 }

@@ -32,6 +32,21 @@ pub fn contains(corners: [Point], point: Point) -> Bool {
   is_inside
 }
 
+// A point that's right on a side isn't outside, though `contains` may leave it out.
+pub fn is_outside(corners: [Point], point: Point) -> Bool {
+  for i, from in corners {
+    if is_between(from, corners[(i + 1) % corners.size], point) { return false }
+  }
+
+  not contains(corners, point)
+}
+
+fn is_between(a: Point, b: Point, point: Point) -> Bool {
+  turn(a, b, point) == 0
+    and min(a.x, b.x) <= point.x <= max(a.x, b.x)
+    and min(a.y, b.y) <= point.y <= max(a.y, b.y)
+}
+
 // Whether a side of a small polygon crosses a side of a large one.
 pub fn crosses(small: [Point], large: [Point]) -> Bool {
   heights = small.map(corner => corner.y)
@@ -60,4 +75,14 @@ test "an L-shaped polygon balances off its middle, and doesn't hold its notch" {
   expect centroid(corners) == Point(50, 70)
   expect contains(corners, Point(30, 60)) and contains(corners, Point(100, 100))
   expect not contains(corners, Point(100, 30)) and not contains(corners, Point(-1, 60))
+}
+
+test "just the points beyond a polygon's sides are outside it, and none that's on one" {
+  corners = [Point(0, 0), Point(3, 0), Point(3, 3), Point(6, 3), Point(6, 6), Point(3, 6)]
+  for x in -1..=7 {
+    for y in -1..=7 {
+      is_held = 0 <= y <= 6 and y <= 2 * x and x <= if y < 3 { 3 } else { 6 }
+      expect is_outside(corners, Point(x, y)) == not is_held
+    }
+  }
 }

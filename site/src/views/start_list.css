@@ -16,4 +16,5 @@ select {
   font-size: 0.78rem;
 }
 
-small { grid-column: 1 / -1; color: var(--gold); }
+small { grid-column: 1 / -1; }
+.warning { color: var(--gold); }

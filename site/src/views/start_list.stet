@@ -1,6 +1,7 @@
 import icons { Icon }
 import ../hive
 import ../rules/plan { CellSize, Start, most_starts }
+import ../rules/polygon
 import ../rules/starts
 import ../studio
 import ./controls { Slider }
@@ -60,6 +61,10 @@ view StartRow(index: Size, start: Start, is_only: Bool) {
     if hive.is_crowded_out(index) {
       <small class="warning">
         "Start {index + 1} has no room for a cell. Move it away from the others."
+      </small>
+    } else if polygon.is_outside(hive.comb.outline, start.at.point()) {
+      <small>
+        "Start {index + 1} is outside the outline. Its patch shows only where it grows in."
       </small>
     }
   </li>
