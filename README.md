@@ -41,7 +41,7 @@ The proofs are about `builder.build`, which gives the page its comb, and the fun
 - **Proved:** a cell's sides are just those of its closed shape, the four totals count cells by their corners, and the cells picked for marking are just those without six. A cell that's counted has all its corners inside the outline (`cell.stet`, `census.stet`, `comb.stet`).
 - **Only tested:** that just the cells that the outline crosses are left uncounted, and the painting. Page tests read the marks and the totals back, and compare them with a count of each cell's neighbors, when the comb is finished, after edits and Undo, and during relaxing. They read the numerals 4, 5, 7, 8 and 9 too.
 
-A corner counts however slight it is, so once in a while a cell that's marked 7 looks like a hexagon. Until relaxing ends, a few corners are flat or dented. In a finished comb they nearly always bend by 10° or more, and the slightest that's known bends by 3°.
+A corner counts however slight it is, so once in a while a cell that's marked 7 looks like a hexagon. Until relaxing ends, a few corners are flat or dented. In a finished comb they nearly always bend by 10° or more, and the slightest that's known bends by 3°. The tests ask for 10° of fixed plans only, including 200 scattered ones, so that slight corners can't become common unnoticed.
 
 ### A new cell is added only where there's room for the minimum size
 
