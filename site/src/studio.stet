@@ -56,7 +56,7 @@ fn go_to(step: Step) {
   @slot.change(it => if it == known { it = step.saved })
 }
 
-// An edit is about to replace the saved design. If another tab put it there, Undo gets a step to it.
+// An edit is about to replace the saved design. If another tab saved it, Undo gets a step to it.
 fn catch_up() {
   @slot.read_again()
   if @slot.value == @now.saved { return }
