@@ -18,7 +18,7 @@ It's written in Stet, whose pages are experimental. It has only been tried in Ch
 - **Mark the odd cells** or trace the meeting lines, add a name, and choose a dark, paper or clear backdrop.
 - **Save picture** downloads what's showing, without the pins, as a PNG that's 2,400 pixels wide. **Copy link** gives an address that grows the same comb.
 
-Taking hold of a pin, a lever or the crown never moves it, wherever you take it. A lever turns by as much as the pointer has swung around its pin since then, the shorter way round, to the nearest degree, and stops at -30° and 30°. A drag that ends where it began is no edit.
+Taking hold of a pin, a lever or the crown never moves it, wherever you take it. A lever turns by as much as the pointer has swung around its pin since then, the shorter way round, to the nearest degree, and stops at -30° and 30°. A drag that ends at the tilt or the place where it began is no edit.
 
 The browser keeps one design, which is the last that you edited in any tab. Looking at a link doesn't replace it, and nor does Undo or Redo in a tab that's out of date. An edit in either does, and the page says so. Taking that edit back saves your own design again, and one more Undo shows it. Undo goes back 1,000 steps, and lasts until you leave the page. A link is the way to keep another design, so **copy the link to yours before you edit someone else's.**
 
@@ -66,13 +66,14 @@ A corner counts however slight it is, so once in a while a cell that's marked 7 
 
 This is only tested. Tests decode the PNG, compare 300 of its pixels with the canvas, and read its marks, numerals, meeting lines, lettering and backdrop, for a finished comb and for one that hasn't relaxed. They check how far the lettering reaches, and not what it spells.
 
-The controls, dragging, Undo, keeping the design and links are only tested too.
+The controls, dragging, the notes in the list of starts, Undo, keeping the design and links are only tested too.
 
 ## The code
 
 - `site/src/rules/` has no vars or views. A `plan` is grown into a `sheet` of cell centers (`growth`), which is plugged and relaxed (`seams`), given walls (`neighbors`, `mesh`), cut to an `outline` (`comb`) and filled (`stores`). `builder` runs the geometry as Wasm.
 - `site/src/paint/` draws on the canvas.
 - `studio`, `playback` and `hive`, in `site/src/`, hold the state, and `site/src/views/` has the controls. `hive` reaches the builder through the port in `bees`, so that a test can make it fail.
+- `levers.tests` drags the knobs by their edges, with a mouse and a finger, and `rules/handles.tests` draws designs, grips and swings.
 - `losing.tests` draws runs of edits, links, Undo and other tabs' saves, and checks that none loses a saved design.
 - `png.tests` and `marks.tests` read pictures back for the page tests.
 
