@@ -1,6 +1,6 @@
 # Where the Combs Meet
 
-Bees start a comb in several places, at different angles. Where the patches join, hexagons won't do, and cells with five and seven sides appear. This page grows such a comb, and gives you a backlit picture of it for a honey label.
+Bees start a comb in several places, at different angles. Where the patches join, hexagons won't do, and cells with five and seven sides appear. This page grows such a comb, and gives you a backlit picture of it, a honey label at its true size, or a sheet of labels to print.
 
     stet run --watch    # serves it at http://127.0.0.1:8080
     stet test           # runs the tests, which need Node 22.15 or later, and Chromium
@@ -16,7 +16,8 @@ It's written in Stet, whose pages are experimental. It has only been tried in Ch
 - **Give each start** worker or drone cells, and set those two widths and the minimum.
 - **Watch** the patches grow, relax and fill, or stop at any moment with the slider under the picture.
 - **Mark the odd cells** or trace the meeting lines, add a name, and choose a dark, paper or clear backdrop.
-- **Save picture** downloads what's showing, without the pins, as a PNG that's 2,400 pixels wide. **Copy link** gives an address that grows the same comb.
+- **Choose a format:** Picture, or a Jar or Lid label that has a size in millimeters.
+- **Save picture** downloads what's showing, without the pins, as a PNG. A Picture is 2,400 pixels wide. **Save sheet** downloads a PDF of labels. **Copy link** gives an address that grows the same comb, on the same label.
 
 Taking hold of a pin, a lever or the crown never moves it, wherever you take it. A lever turns by as much as the pointer has swung around its pin since then, the shorter way round, to the nearest degree, and stops at -30° and 30°. A drag that ends at the tilt or the place where it began is no edit.
 
@@ -25,6 +26,18 @@ The browser keeps one design, which is the last that you edited in any tab. Look
 The comb is grown past the outline and then cut to it. A cell that the outline cuts is drawn, but is neither marked nor counted, even if it loses only one corner.
 
 If two starts are too close for both to have a cell, the later one doesn't grow, and the list of starts says so. Any other start whose point is outside the outline still grows, and the list has a note that its patch shows only where it grows in. A point that's right on the outline isn't outside it.
+
+## Labels
+
+A **Jar** label is a rectangle, at first 90 mm by 60, and a **Lid** is a circle, at first 60 mm across. Each measure is whole millimeters from 40 to 150, and each format remembers its own. The backdrop bleeds 2 mm past the cut, so a lid's is a disc, and the corners of its file are clear. The dashed cut line is only on the page.
+
+A lid has the name and the small print. A jar label also has the weight, the producer (120 characters) and the batch (60), unless they're blank. The weight is whole grams from 10 to 5000, and reads like "250 g (8.8 oz)". A measure or a weight is taken when you press Enter or leave its field. One that's out of range is refused with the range, and changes nothing.
+
+The name is at least 12 points, and the rest at least 8. The weight's figures are at least 2 mm tall up to 50 g, 3 mm up to 200 g, 4 mm up to 1000 g, and 6 mm above that. Lines wrap only at spaces, and never between a number and its unit in the weight. Spaces within a line are kept as typed.
+
+The page chooses the arrangement, and makes the lettering larger where there's room. The comb gets what's left, which has to be at least 20 mm along its longer side. Both stay 3 mm inside the cut, and clear of each other. If they can't, the page says so, shows the comb without lettering, and saves neither file. The design is kept. The lettering is in your device's fonts, so a link may wrap differently on another device.
+
+**Save picture** gives one label with its bleed, at 600 dots to the inch, which the PNG records. **Save sheet** gives one upright page of A4 or US Letter, at the same resolution, to print at actual size. Each label takes a box of its size plus its bleed. The boxes touch, as many as fit 10 mm from the paper's edges, in a centered block. They're all turned a quarter turn if more then fit. Gray ticks line up with a jar label's edges, and a lid has a gray ring just outside its cut.
 
 ## The rules that it keeps
 
