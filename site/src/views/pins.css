@@ -27,13 +27,15 @@ button:focus-visible { outline: 3px solid white; outline-offset: 2px; }
   box-shadow: 0 0 0 2px #fff8e6;
 }
 
+/* The stem is pale, to show on the dark backdrop, and has a dark edge for honey and paper. */
 .lever {
   position: absolute;
   bottom: 0;
   left: -1.5px;
   width: 3px;
   height: 38px;
-  background: #2a1404;
+  background: #fff8e6;
+  box-shadow: 0 0 0 1.5px #2a1404;
   transform-origin: bottom;
   pointer-events: none;
 }
