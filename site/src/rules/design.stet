@@ -1,8 +1,10 @@
 // A design is all that a person chooses. The same design always gives the same picture.
 import json { Json }
+import ./format { Cut, Format, Measure }
 import ./outline { Outline }
 import ./plan { Plan }
 import ./stores { Nest }
+import ./weight { Grams }
 
 // The hue and the lightness are those of the honey with the lamp behind it.
 pub table Honey | label: Str | hue: F64 | lightness: F64 {
@@ -24,6 +26,9 @@ pub Backdrop is Json
 pub const longest_line = 60
 pub type Line = Text where it.char_count() <= longest_line
 
+pub const longest_producer = 120
+pub type Producer = Text where it.char_count() <= longest_producer
+
 pub data Design {
   plan: Plan,
   outline: Outline = :hexagon,
@@ -34,9 +39,25 @@ pub data Design {
   backdrop: Backdrop = :dark,
   title: Line = "",
   subtitle: Line = "",
+  format: Format = :picture,
+  jar_width: Measure = 90,
+  jar_height: Measure = 60,
+  lid_diameter: Measure = 60,
+  weight: Grams? = none,
+  producer: Producer = "",
+  batch: Line = "",
 }
 
 pub Design is Json
+
+// A picture isn't cut to any size.
+pub fn Design.cut(self) -> Cut? {
+  match @format {
+    :picture => none
+    :jar => Cut.rectangle(@jar_width, @jar_height)
+    :lid => Cut.circle(@lid_diameter)
+  }
+}
 
 // A name for the saved picture, without the punctuation that a file system might refuse.
 pub fn file_name(title: Str) -> Text {

@@ -22,3 +22,13 @@ test "a link that has been edited past the limits is refused" {
     expect (decode(codec.base64_url(text)) is not none) == is_read
   }
 }
+
+test "a link with no format is a picture, and one with a measure or weight out of range is refused" {
+  plan = `{"plan":{"starts":[{"at":{"x":0,"y":0}}]}`
+  older = decode(codec.base64_url(plan + "}")) else panic("it was refused")
+  expect older.format == :picture and older.cut() is none and older.weight is none
+  expect (older.jar_width, older.jar_height, older.lid_diameter) == (90, 60, 60)
+  for field in [`"jar_width":39`, `"jar_height":151`, `"lid_diameter":0`, `"weight":5001`] {
+    expect decode(codec.base64_url("{plan},{field}}")) is none
+  }
+}
