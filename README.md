@@ -33,7 +33,7 @@ A **Jar** label is a rectangle, at first 90 mm by 60, and a **Lid** is a circle,
 
 A lid has the name and the small print. A jar label also has the weight, the producer (120 characters) and the batch (60), unless they're blank. The weight is whole grams from 10 to 5000, and reads like "250 g (8.8 oz)". A measure or a weight is taken when you press Enter or leave its field. One that's out of range is refused with the range, and changes nothing.
 
-The name is at least 12 points, and the rest at least 8. The weight's figures are at least 2 mm tall up to 50 g, 3 mm up to 200 g, 4 mm up to 1000 g, and 6 mm above that. Lines wrap only at spaces, and never between a number and its unit in the weight. Spaces within a line are kept as typed.
+The name is at least 12 points, and the rest at least 8. The weight's figures are at least 2 mm tall up to 50 g, 3 mm up to 200 g, 4 mm up to 1000 g, and 6 mm above that. Lines wrap only at spaces, so a word that's too long for the label doesn't fit. Spaces within a line are kept as typed.
 
 The page chooses the arrangement, and makes the lettering larger where there's room. The comb gets what's left, which has to be at least 20 mm along its longer side. Both stay 3 mm inside the cut, and clear of each other. If they can't, the page says so, shows the comb without lettering, and saves neither file. The design is kept. The lettering is in your device's fonts, so a link may wrap differently on another device.
 

@@ -2,11 +2,14 @@
 import random
 import ./builder { Built }
 import ./cell { Cell }
+import ./design { Design }
+import ./examples { Example }
 import ./mesh { Mesh }
 import ./outline { Outline }
 import ./plan { Plan, Spot, Start }
 import ./point { turn }
 import ./sheet { Sheet }
+import ./wording { Ink }
 
 pub fn mesh_of(sheet: Sheet) -> Mesh { Mesh.of(sheet) else panic("the walls don't match up") }
 
@@ -49,4 +52,28 @@ pub fn narrowest_width(cell: Cell) -> F64 {
   }
 
   widths.min() else panic("a cell has no sides")
+}
+
+// Three ways on a jar label of 90 by 60, with something in every field.
+pub fn fully_worded() -> Design {
+  Design {
+    ..Example.three_ways.design(),
+    format: :jar,
+    title: "Hollow Oak Honey",
+    subtitle: "Raw wildflower honey",
+    weight: 340,
+    producer: "Hollow Oak Farm, 12 Mill Lane, Ludlow SY8 1AB",
+    batch: "Lot 27A, best before June 2029",
+  }
+}
+
+// A typeface whose letters are all half as wide as its size. A j hangs out to the left, and an Å
+// stands far above the rest.
+pub fn typewritten(text: Str) -> Ink {
+  Ink {
+    left: if text.starts_with("j") { -150 } else { 0 },
+    top: if text.contains("Å") { -1400 } else { -700 },
+    right: 500 * text.char_count(),
+    bottom: 200,
+  }
 }

@@ -14,11 +14,10 @@ fn tenths_of_ounces(grams: Grams) -> Int {
   (grams * 10_000_000_000 + nanograms_per_ounce / 2) / nanograms_per_ounce
 }
 
-// The weight in its two units. A line may wrap between them.
-pub fn phrases(grams: Grams) -> List<Text> {
+pub fn text(grams: Grams) -> Text {
   tenths = tenths_of_ounces(grams)
   ounces = if tenths % 10 == 0 { "{tenths / 10}" } else { "{tenths / 10}.{tenths % 10}" }
-  ["{grams} g", "({ounces} oz)"]
+  "{grams} g ({ounces} oz)"
 }
 
 // How tall its figures have to be, in hundredths of a millimeter.
@@ -30,7 +29,7 @@ pub table least_figure_height(grams: Grams) -> Int {
 }
 
 test "ounces are to the nearest tenth, which is left out if it's 0" {
-  expect [10, 50, 250, 340, 454, 1001, 5000].map(grams => phrases(grams).join(" ")) == [
+  expect [10, 50, 250, 340, 454, 1001, 5000].map(grams => text(grams)) == [
     "10 g (0.4 oz)", "50 g (1.8 oz)", "250 g (8.8 oz)", "340 g (12 oz)", "454 g (16 oz)",
     "1001 g (35.3 oz)", "5000 g (176.4 oz)",
   ]
