@@ -1,0 +1,130 @@
+// Where the comb and the lettering go on a label, and the check that every layout has to pass.
+// Lengths are in hundredths of a millimeter from the label's center, and y points down.
+import ./format { Cut }
+import ./point { Point, units_per_mm }
+import ./weight
+import ./wording { Ink, Part, Passage, em }
+
+// How far the comb and the lettering stay inside the cut.
+pub const least_margin = 3 * units_per_mm
+const least_comb = 20 * units_per_mm
+
+// The rim that's painted along the outline reaches this far past it, in the comb's own units.
+pub const rim_reach = 75
+
+// The scale of a comb at its natural size.
+pub const full_scale = 1000
+
+// How tall the shortest figure in the weight's typeface is, in thousandths of the type's size.
+pub type FigureHeight = Int where it > 0
+
+// All that a layout depends on.
+pub data Brief {
+  cut: Cut,
+  outline: List<Point>,
+  passages: List<Passage>,
+  figure_height: FigureHeight,
+}
+
+pub data Area { left: Int, top: Int, right: Int, bottom: Int }
+
+fn Area.is_clear_of(self, other: Area) -> Bool {
+  @right <= other.left or other.right <= @left or @bottom <= other.top or other.bottom <= @top
+}
+
+fn Area.is_inside(self, cut: Cut) -> Bool {
+  (x, y) = (max(@left.abs(), @right.abs()), max(@top.abs(), @bottom.abs()))
+  (across, down) = (cut.width() / 2 - least_margin, cut.height() / 2 - least_margin)
+  match cut {
+    :rectangle(_, _) => x <= across and y <= down
+    :circle(_) => x * x + y * y <= across * across
+  }
+}
+
+// The box around an outline and its rim.
+pub fn bounds_of(outline: [Point]) -> Area {
+  (xs, ys) = (outline.map(corner => Int(corner.x)), outline.map(corner => Int(corner.y)))
+  (some(left), some(top), some(right), some(bottom)) =
+    (xs.min(), ys.min(), xs.max(), ys.max()) else panic("the outline has no corners")
+  rim_around(Area { left, top, right, bottom })
+}
+
+fn rim_around(area: Area) -> Area {
+  Area {
+    left: area.left - rim_reach,
+    top: area.top - rim_reach,
+    right: area.right + rim_reach,
+    bottom: area.bottom + rim_reach,
+  }
+}
+
+// Where the middle of the comb is. It has one scale for both directions.
+pub data Placement { x: Int, y: Int, scale: Int }
+
+// Where a part of the comb is on the label, rounded outward.
+fn Placement.of_area(self, area: Area) -> Area {
+  Area {
+    left: @x + (area.left * @scale).floor_div(full_scale),
+    top: @y + (area.top * @scale).floor_div(full_scale),
+    right: @x + (area.right * @scale).ceil_div(full_scale),
+    bottom: @y + (area.bottom * @scale).ceil_div(full_scale),
+  }
+}
+
+fn Placement.of_corner(self, corner: Point) -> Area {
+  @of_area(rim_around(Area { left: corner.x, top: corner.y, right: corner.x, bottom: corner.y }))
+}
+
+// A row of lettering, whose baseline begins at x and y.
+pub data Line { part: Part, text: Text, ink: Ink, size: Int, x: Int, y: Int }
+
+// The box around its ink, rounded outward.
+pub fn Line.area(self) -> Area {
+  Area {
+    left: @x + (@ink.left * @size).floor_div(em),
+    top: @y + (@ink.top * @size).floor_div(em),
+    right: @x + (@ink.right * @size).ceil_div(em),
+    bottom: @y + (@ink.bottom * @size).ceil_div(em),
+  }
+}
+
+// These are 12 points and 8, rounded up.
+pub fn least_size(part: Part, figure_height: FigureHeight) -> Int {
+  match part {
+    :name => 424
+    :weight(grams) => max(283, (weight.least_figure_height(grams) * em).ceil_div(figure_height))
+    else => 283
+  }
+}
+
+pub type Layout {
+  pub readonly cut: Cut,
+  pub readonly comb: Placement,
+  pub readonly lines: List<Line>,
+}
+
+// This is the only way to make a Layout. It returns none if the layout would break a rule.
+pub fn Layout.of(brief: Brief, comb: Placement, lines: [Line]) -> Layout? {
+  bounds = bounds_of(brief.outline)
+  longer_side = max(bounds.right - bounds.left, bounds.bottom - bounds.top) - 2 * rim_reach
+  if longer_side * comb.scale < least_comb * full_scale { return none }
+  if not brief.outline.all(corner => comb.of_corner(corner).is_inside(brief.cut)) { return none }
+
+  for i, line in lines {
+    if line.size < least_size(line.part, brief.figure_height) { return none }
+    area = line.area()
+    if not area.is_inside(brief.cut) or not area.is_clear_of(comb.of_area(bounds)) { return none }
+    if not lines[..i].all(earlier => area.is_clear_of(earlier.area())) { return none }
+  }
+
+  printed = lines.flat_map(line => words_of(line.part, line.text))
+  if printed != brief.passages.flat_map(passage => words_of(passage.part, passage.text)) {
+    return none
+  }
+
+  Layout { cut: brief.cut, comb, lines }
+}
+
+fn words_of(part: Part, text: Str) -> List<(Part, Text)> {
+  text.words().list().map(word => (part, Text(word)))
+}
