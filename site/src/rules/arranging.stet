@@ -1,0 +1,104 @@
+// Finds a good layout for a label. It tries the lettering in several sizes and shapes, gives the
+// comb the room that each leaves, and takes the best one that passes the check in `Layout.of`.
+import ./blocks { Block, Paragraph, Style }
+import ./layout { Area, Brief, Layout, Line, Placement, bounds_of, full_scale, least_margin }
+import ./wording { Ink, Part }
+
+// The smallest lettering has this margin. The little extra is for ink that's rounded to whole dots.
+const tight_margin = least_margin + 15
+const tight_gap = 120
+const zoom_steps = 12
+
+data Draft { comb: Placement, lines: List<Line>, breaks: Int }
+
+// Returns none if it doesn't all fit.
+pub fn arrange(brief: Brief, measure: fn(Part, Str) -> Ink) -> Layout? {
+  paragraphs = brief.passages.map(passage => Paragraph {
+    part: passage.part,
+    settings: wording.settings(passage.text, text => measure(passage.part, text)),
+  })
+
+  var best: Layout? = none, best_merit = 0.0
+  for step in 0..=zoom_steps {
+    zoom = 100 + (most_zoom(brief) - 100) * step / zoom_steps
+    style = Style { zoom, figure_height: brief.figure_height }
+    for draft in drafts(brief, paragraphs, style) {
+      if merit(draft, style) <= best_merit { continue }
+      best = Layout.of(brief, draft.comb, draft.lines) else continue
+      best_merit = merit(draft, style)
+    }
+  }
+
+  best
+}
+
+// The name's type is at most an eighth of the side of a square that's as large as the label.
+fn most_zoom(brief: Brief) -> Int {
+  if brief.passages.is_empty() { return 100 }
+  side = F64(brief.cut.width() * brief.cut.height()).sqrt().to_int_clamped()
+  100 * side / 8 / layout.least_size(:name, brief.figure_height)
+}
+
+// A large comb counts for most, then large lettering, and then lines that don't wrap.
+fn merit(draft: Draft, style: Style) -> F64 {
+  F64(draft.comb.scale) * F64(style.zoom).pow(0.6) * (0.94).powi(draft.breaks)
+}
+
+fn drafts(brief: Brief, paragraphs: [Paragraph], style: Style) -> List<Draft> {
+  margin = style.grown(tight_margin, 45)
+  (width, height) = (brief.cut.width() - 2 * margin, brief.cut.height() - 2 * margin)
+  match brief.cut {
+    :rectangle(_, _) => on_jar(width, height, bounds_of(brief.outline), paragraphs, style)
+    :circle(_) => []
+  }
+}
+
+// The first few paragraphs stand in a column to the right of the comb, and the rest run along the
+// foot of the label. Either may have none.
+fn on_jar(
+  width: Int,
+  height: Int,
+  comb: Area,
+  paragraphs: [Paragraph],
+  style: Style,
+) -> List<Draft> {
+  var found = List<Draft>()
+  for count in 0..=paragraphs.size {
+    foot = blocks.within(width, paragraphs[count..], style) else continue
+    var room = width
+    while blocks.within(room, paragraphs[..count], style) is some(column) {
+      found.push(beside(width, height, comb, column, foot, style) else break)
+      if count == 0 { break }
+      room = column.width - 1
+    }
+  }
+
+  found
+}
+
+// Returns none if the lettering is too tall.
+fn beside(width: Int, height: Int, comb: Area, column: Block, foot: Block, style: Style) -> Draft? {
+  gap = style.grown(tight_gap, 120)
+  across = width - if column.lines.is_empty() { 0 } else { column.width + gap }
+  down = height - if foot.lines.is_empty() { 0 } else { foot.height + gap }
+  if column.height > down { return none }
+  (comb_width, comb_height) = (comb.right - comb.left, comb.bottom - comb.top)
+  scale = min(across * full_scale / comb_width, down * full_scale / comb_height)
+
+  // The room that the comb can't use is shared out around the parts, and between them.
+  head_height = max(column.height, comb_height * scale / full_scale)
+  spare_across = across - comb_width * scale / full_scale
+  left = spare_across / if column.lines.is_empty() { 2 } else { 3 }
+  top = (down - head_height) * (if foot.lines.is_empty() { 5 } else { 4 }) / 10
+  middle = top + head_height / 2 - height / 2
+  Draft {
+    comb: Placement {
+      x: left - width / 2 - comb.left * scale / full_scale,
+      y: middle - (comb.top + comb.bottom) * scale / (2 * full_scale),
+      scale,
+    },
+    lines: column.lines_at(width / 2 - left - column.width / 2, middle - column.height / 2)
+      + foot.lines_at(0, height / 2 - top - foot.height),
+    breaks: column.breaks + foot.breaks,
+  }
+}
