@@ -2,6 +2,7 @@
 // comb the room that each leaves, and takes the best one that passes the check in `Layout.of`.
 import ./blocks { Block, Paragraph, Style }
 import ./layout { Area, Brief, Layout, Line, Placement, bounds_of, full_scale, least_margin }
+import ./point { Point }
 import ./wording { Ink, Part }
 
 // The smallest lettering has this margin. The little extra is for ink that's rounded to whole dots.
@@ -49,7 +50,7 @@ fn drafts(brief: Brief, paragraphs: [Paragraph], style: Style) -> List<Draft> {
   (width, height) = (brief.cut.width() - 2 * margin, brief.cut.height() - 2 * margin)
   match brief.cut {
     :rectangle(_, _) => on_jar(width, height, bounds_of(brief.outline), paragraphs, style)
-    :circle(_) => []
+    :circle(_) => on_lid(width / 2, brief.outline, paragraphs, style)
   }
 }
 
@@ -101,4 +102,53 @@ fn beside(width: Int, height: Int, comb: Area, column: Block, foot: Block, style
       + foot.lines_at(0, height / 2 - top - foot.height),
     breaks: column.breaks + foot.breaks,
   }
+}
+
+// The lettering sinks as low in the circle as it can, and the comb is above it.
+fn on_lid(radius: Int, outline: [Point], paragraphs: [Paragraph], style: Style) -> List<Draft> {
+  berths = List.filled_by(150, i => largest_in_circle(radius, outline, radius * (i - 99) / 100))
+  comb_bottom = bounds_of(outline).bottom
+  blocks.all_within(2 * radius, paragraphs, style).filter_map(block => {
+    top = try lowest_top(radius, block)
+    floor = top - if block.lines.is_empty() { 0 } else { style.grown(tight_gap, 60) }
+    combs = berths.map(berth => Placement {
+      ..berth,
+      scale: min(berth.scale, (floor - berth.y) * full_scale / comb_bottom),
+    })
+
+    Draft {
+      comb: try combs.max_by(comb => comb.scale),
+      lines: block.lines_at(0, top),
+      breaks: block.breaks,
+    }
+  })
+}
+
+// Returns none if a line is wider than the circle.
+fn lowest_top(radius: Int, block: Block) -> Int? {
+  var top = radius
+  for line in block.lines {
+    area = line.area()
+    reach = max(-area.left, area.right)
+    if reach > radius { return none }
+    top = min(top, F64(radius * radius - reach * reach).sqrt().to_int_clamped() - area.bottom)
+  }
+
+  top
+}
+
+// The comb whose middle is at this height, and whose rim just touches the circle.
+fn largest_in_circle(radius: Int, outline: [Point], middle: Int) -> Placement {
+  var scale = F64.infinity()
+  for corner in outline {
+    for rim in [-layout.rim_reach, layout.rim_reach] {
+      // This solves (scale * x)² + (middle + scale * y)² = radius².
+      (x, y) = (F64(corner.x.abs() + layout.rim_reach), F64(corner.y + rim))
+      (square, lean) = (x * x + y * y, y * F64(middle))
+      root = (lean * lean + square * F64(radius * radius - middle * middle)).sqrt()
+      scale = min(scale, (root - lean) / square)
+    }
+  }
+
+  Placement { x: 0, y: middle, scale: (scale * F64(full_scale)).to_int_clamped() }
 }

@@ -53,6 +53,20 @@ test "a comb with no lettering reaches the margin" (
   expect (across else 0) > 49 * jar_width - 330 or (down else 0) > 49 * jar_height - 330
 }
 
+test "a lid of 60 has its comb over the name and the small print, whatever the outline" {
+  lid = fitted(Design { ..fully_worded(), format: :lid, outline: each(Outline.all) })
+  expect lid.lines.map(line => line.text) == ["Hollow Oak Honey", "Raw wildflower honey"]
+  expect lid.comb.x == 0 and lid.comb.y < 0 and lid.comb.scale > 200
+}
+
+test "a lid with no lettering is filled by its comb" (lid_diameter: Measure, outline: Outline) {
+  comb = fitted(Design { ..Example.three_ways.design(), format: :lid, lid_diameter, outline }).comb
+  reaches = outline.corners().map(
+    corner => F64(corner.x * comb.scale / 1000).hypot(F64(comb.y + corner.y * comb.scale / 1000))
+  )
+  expect reaches.any(reach => reach > F64(49 * lid_diameter - 330))
+}
+
 fn scattered_words(edit rng: random.Rng, letters: Int) -> Text {
   var text = ""
   for _ in 0..rng.below(letters + 1) {
@@ -89,4 +103,18 @@ test "what fits on a label fits on a larger one" {
   }
 
   expect 50 < fits < 95
+}
+
+test "what fits on a lid fits on a larger one" {
+  set_time_limit(120s)
+  var rng = random.new(14), fits = 0
+  for _ in 0..100 {
+    design = Design { ..scattered_label(edit rng), format: :lid, lid_diameter: rng.between(40, 80) }
+    if arranged(design) is none { continue }
+    fits += 1
+    expect arranged(Design { ..design, lid_diameter: design.lid_diameter + rng.between(1, 70) })
+      is not none
+  }
+
+  expect 30 < fits < 95
 }

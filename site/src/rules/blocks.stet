@@ -32,7 +32,7 @@ pub data Paragraph { part: Part, settings: List<Setting> }
 // Its lines are centered on x = 0, and its top is at y = 0. `breaks` is how often they wrap.
 pub data Block { lines: List<Line> = [], width: Int = 0, height: Int = 0, breaks: Int = 0 }
 
-pub fn Block.add(edit self, part: Part, setting: Setting, style: Style) {
+fn Block.add(edit self, part: Part, setting: Setting, style: Style) {
   size = style.size_of(part)
   for i, row in setting.rows {
     if i > 0 {
@@ -67,4 +67,18 @@ pub fn within(width: Int, paragraphs: [Paragraph], style: Style) -> Block? {
   }
 
   block
+}
+
+// Every block that fits in a square of this side, however its paragraphs are broken.
+pub fn all_within(side: Int, paragraphs: [Paragraph], style: Style) -> List<Block> {
+  var found: List<Block> = [Block {}]
+  for paragraph in paragraphs {
+    found = found.flat_map(above => paragraph.settings.filter_map(setting => {
+      var block = copy above
+      block.add(paragraph.part, setting, style)
+      if block.width <= side and block.height <= side { some(block) } else { none }
+    }))
+  }
+
+  found
 }
