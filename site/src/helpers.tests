@@ -1,5 +1,7 @@
 // What the page tests share. Places in the picture are in millimeters from the middle of the comb.
 import test_tabs { BrowserTab, TestColor, TestFile, css, open_blank_tab, wait }
+import ./rules/design { Design }
+import ./rules/link
 import ./rules/point { Point }
 
 // Someone who has asked for less motion gets the finished comb at once.
@@ -8,6 +10,18 @@ pub fn open_finished() -> BrowserTab {
   tab.set_reduced_motion(true)
   tab.visit("/")
   let_it_paint()
+  tab
+}
+
+pub fn show(tab: BrowserTab, design: Design) {
+  tab.visit("/?comb={link.encode(design)}")
+  let_it_paint()
+}
+
+pub fn open_showing(design: Design) -> BrowserTab {
+  tab = open_blank_tab()
+  tab.set_reduced_motion(true)
+  show(tab, design)
   tab
 }
 
@@ -57,6 +71,13 @@ pub fn place_of(tab: BrowserTab, pin: Str) -> (F64, F64) {
 }
 
 pub fn tilts(tab: BrowserTab) -> List<Text> { tab.texts(css(".starts .reading")) }
+
+// The lines of lettering on a jar or lid label, as the canvas describes them.
+pub fn lines_on(tab: BrowserTab) -> List<Text> {
+  description = tab.attribute(css("canvas"), "aria-label") else panic("it has no description")
+  (_, some(lettering)) = description.cut_text("The label reads: ") else return []
+  lettering.lines().map(line => Text(line))
+}
 
 pub fn save(tab: BrowserTab) -> TestFile {
   count = tab.downloads().size

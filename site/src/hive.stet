@@ -1,5 +1,7 @@
 // The comb that the design gives. Each stage is worked out again only when its own inputs change.
 import ./bees { Bees }
+import ./fitting
+import ./paint/label { Framing }
 import ./paint/picture { Scene }
 import ./playback
 import ./rules/comb { Comb }
@@ -24,6 +26,9 @@ pub live scene = Scene {
   comb: @comb,
   stores: @stores,
   progress: playback.progress,
+  layout: fitting.shown,
 }
+
+pub live framing = Framing(studio.design, fitting.shown)
 
 pub fn is_crowded_out(start: Size) -> Bool { @built is some(built) and not built.has_grown[start] }

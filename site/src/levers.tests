@@ -1,6 +1,9 @@
 // Dragging with a mouse and with a finger. Places here are in pixels from the picture's top left.
 import test_tabs { BrowserTab, css, open_blank_tab }
-import ./helpers { census_of, let_it_paint, tilts }
+import ./helpers { census_of, let_it_paint, show, tilts }
+import ./rules/design { Design }
+import ./rules/helpers as samples { fully_worded }
+import ./rules/plan { Plan, Spot, Start }
 
 with test_tabs
 
@@ -54,6 +57,8 @@ fn Hand.middle_of(self, knob: Str) -> Pixel {
 }
 
 fn Pixel.plus(self, right: F64, down: F64) -> Pixel { Pixel { x: @x + right, y: @y + down } }
+
+fn Pixel.is_near(self, other: Pixel) -> Bool { (@x - other.x).hypot(@y - other.y) < 1.5 }
 
 // Where it is after swinging clockwise around a pin, and going `outward` pixels away from it.
 fn Pixel.swung(self, pin: Pixel, degrees: F64, outward: F64 = 0.0) -> Pixel {
@@ -178,4 +183,61 @@ test "a lever is true to the pointer's swing however far the pointer is from the
   (from, pin) = hand.take_lever(-12.0)
   hand.move_to(from.swung(pin, -10.0, outward: 700.0))
   expect tilts(hand.tab) == ["-14°", "-2°", "26°"]
+}
+
+test "on a label, a pin or the crown stays under the pointer, and a lever turns by its swing" {
+  set_time_limit(120s)
+  hand = Hand(each(Pointer.mouse, Pointer.finger))
+  show(hand.tab, Design { ..fully_worded(), format: each(:jar, :lid) })
+
+  // On a phone, the crown's right side is under start 3's lever.
+  for (knob, edge) in [("Start 1", 0.0), ("Brood nest", -12.0)] {
+    middle = hand.middle_of(knob)
+    hand.press(middle.plus(edge, 0.0))
+    hand.move_to(middle.plus(edge + 24.0, -18.0))
+    hand.let_go()
+    expect hand.middle_of(knob).is_near(middle.plus(24.0, -18.0))
+    hand.tab.click("Undo")
+    expect_three_ways(hand.tab)
+  }
+
+  (from, pin) = hand.take_lever(0.0)
+  hand.move_to(from.swung(pin, 10.0))
+  hand.let_go()
+  expect tilts(hand.tab) == ["-14°", "18°", "26°"]
+}
+
+test "a click on a label's comb adds a start there, and one on its lettering adds none" {
+  hand = Hand(:mouse)
+  show(hand.tab, fully_worded())
+  label = hand.tab.bounding_box(css(".easel"))
+  for (across, down) in [(0.72, 0.25), (0.72, 0.6), (0.5, 0.82)] {
+    hand.press(Pixel { x: across * label.width, y: down * label.height })
+    hand.let_go()
+  }
+
+  expect_three_ways(hand.tab)
+  on_comb = hand.middle_of("Start 1").plus(-20.0, 70.0)
+  hand.press(on_comb)
+  hand.let_go()
+  expect hand.middle_of("Start 4").is_near(on_comb)
+}
+
+test "a start that's off the edge of a label can still be dragged, and nothing spills" {
+  hand = Hand(each(Pointer.mouse, Pointer.finger))
+  plan = Plan { starts: [Start { at: Spot(6500, -6500) }, Start { at: Spot(-6500, 6500) }] }
+  show(hand.tab, Design { plan, format: :jar, jar_width: 150, jar_height: 100, outline: :frame })
+  space = hand.tab.bounding_box(css(".picture-space"))
+  for pin in ["Start 1", "Start 2"] {
+    box = hand.tab.bounding_box(pin)
+    expect space.y <= box.y and box.y + box.height <= space.y + space.height
+  }
+
+  expect not hand.tab.overflows_horizontally(css("html"))
+  middle = hand.middle_of("Start 2")
+  expect middle.y > hand.tab.bounding_box(css(".easel")).height
+  hand.press(middle)
+  hand.move_to(middle.plus(30.0, -30.0))
+  hand.let_go()
+  expect hand.middle_of("Start 2").is_near(middle.plus(30.0, -30.0))
 }

@@ -1,11 +1,14 @@
 // Paints the whole picture, from the back to the front.
 import browser
+import math { tau }
 import ../rules/comb { Comb }
 import ../rules/design { Design }
+import ../rules/layout { Layout }
 import ../rules/stores { Store }
 import ../rules/timeline { Progress, Stage }
 import ./cells
-import ./label { cover, picture_reach }
+import ./label { Framing, cover }
+import ./lines
 import ./overlay
 import ./pen { Pen, add_polygon, glow }
 
@@ -15,19 +18,28 @@ pub data Scene {
   comb: Frozen<Comb>,
   stores: Frozen<List<Store>>,
   progress: Progress,
+  layout: Layout?,
 }
 
-// Sizing the canvas to be `pixels` wide also wipes it, and resets its pen.
-pub fn paint(canvas: HTMLCanvasElement, pixels: Int, scene: Scene) {
+// `density` is in pixels to a hundredth of a millimeter. Sizing the canvas also wipes it, and
+// resets its pen.
+pub fn paint(canvas: HTMLCanvasElement, density: F64, scene: Scene) {
   pen = canvas.get_context("2d") else return
-  canvas.width = pixels
-  canvas.height = (F64(pixels) * label.tallness(scene.design)).round()
-  scale = F64(pixels) / (2.0 * picture_reach)
-  pen.set_transform(scale, 0, 0, scale, scale * picture_reach, scale * picture_reach)
+  framing = Framing(scene.design, scene.layout)
+  canvas.width = (density * framing.width).round()
+  canvas.height = (density * framing.height).round()
+  (middle_x, middle_y) = (density * framing.width / 2.0, density * framing.height / 2.0)
+  if scene.layout?.cut is some(:circle(_)) {
+    pen.arc(middle_x, middle_y, middle_x, 0, tau)
+    pen.clip()
+  }
+
+  scale = density * framing.scale
+  pen.set_transform(scale, 0, 0, scale, density * framing.x, density * framing.y)
   pen.line_cap = :round
   pen.line_join = :round
 
-  label.paint_backdrop(pen, scene.design)
+  label.paint_backdrop(pen, scene.design, framing)
   paint_halo(pen, scene, scale)
   pen.save()
   trace_outline(pen, scene.comb)
@@ -41,7 +53,12 @@ pub fn paint(canvas: HTMLCanvasElement, pixels: Int, scene: Scene) {
 
   pen.restore()
   paint_rim(pen, scene.comb)
-  label.paint_lettering(pen, scene.design)
+  if scene.layout is some(layout) {
+    pen.set_transform(density, 0, 0, density, middle_x, middle_y)
+    lines.paint(pen, layout.lines, scene.design.backdrop)
+  } else {
+    label.paint_lettering(pen, scene.design)
+  }
 }
 
 fn trace_outline(pen: Pen, comb: Comb) {

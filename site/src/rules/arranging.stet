@@ -10,7 +10,8 @@ const tight_margin = least_margin + 15
 const tight_gap = 120
 const zoom_steps = 12
 
-data Draft { comb: Placement, lines: List<Line>, breaks: Int }
+// Each line that wraps is one of its `flaws`.
+data Draft { comb: Placement, lines: List<Line>, flaws: Int }
 
 // Returns none if it doesn't all fit.
 pub fn arrange(brief: Brief, measure: fn(Part, Str) -> Ink) -> Layout? {
@@ -42,11 +43,12 @@ fn most_zoom(brief: Brief) -> Int {
 
 // A large comb counts for most, then large lettering, and then lines that don't wrap.
 fn merit(draft: Draft, style: Style) -> F64 {
-  F64(draft.comb.scale) * F64(style.zoom).pow(0.6) * (0.94).powi(draft.breaks)
+  F64(draft.comb.scale) * F64(style.zoom).pow(0.6) * (0.94).powi(draft.flaws)
 }
 
 fn drafts(brief: Brief, paragraphs: [Paragraph], style: Style) -> List<Draft> {
-  margin = style.grown(tight_margin, 45)
+  shorter_side = min(brief.cut.width(), brief.cut.height())
+  margin = max(tight_margin, min(style.grown(tight_margin, 45), shorter_side * 7 / 100))
   (width, height) = (brief.cut.width() - 2 * margin, brief.cut.height() - 2 * margin)
   match brief.cut {
     :rectangle(_, _) => on_jar(width, height, bounds_of(brief.outline), paragraphs, style)
@@ -80,7 +82,7 @@ fn on_jar(
 // Returns none if the lettering is too tall.
 fn beside(width: Int, height: Int, comb: Area, column: Block, foot: Block, style: Style) -> Draft? {
   gap = style.grown(tight_gap, 120)
-  across = width - if column.lines.is_empty() { 0 } else { column.width + gap }
+  across = width - if column.lines.is_empty() { 0 } else { column.width + style.grown(gap, 50) }
   down = height - if foot.lines.is_empty() { 0 } else { foot.height + gap }
   if column.height > down { return none }
   (comb_width, comb_height) = (comb.right - comb.left, comb.bottom - comb.top)
@@ -100,8 +102,12 @@ fn beside(width: Int, height: Int, comb: Area, column: Block, foot: Block, style
     },
     lines: column.lines_at(width / 2 - left - column.width / 2, middle - column.height / 2)
       + foot.lines_at(0, height / 2 - top - foot.height),
-    breaks: column.breaks + foot.breaks,
+    flaws: column.breaks + foot.breaks + if are_details_parted(column, foot) { 3 } else { 0 },
   }
+}
+
+fn are_details_parted(column: Block, foot: Block) -> Bool {
+  column.lines.last()?.part == :producer and not foot.lines.is_empty()
 }
 
 // The lettering sinks as low in the circle as it can, and the comb is above it.
@@ -110,7 +116,7 @@ fn on_lid(radius: Int, outline: [Point], paragraphs: [Paragraph], style: Style) 
   comb_bottom = bounds_of(outline).bottom
   blocks.all_within(2 * radius, paragraphs, style).filter_map(block => {
     top = try lowest_top(radius, block)
-    floor = top - if block.lines.is_empty() { 0 } else { style.grown(tight_gap, 60) }
+    floor = top - if block.lines.is_empty() { 0 } else { style.grown(tight_gap, 100) }
     combs = berths.map(berth => Placement {
       ..berth,
       scale: min(berth.scale, (floor - berth.y) * full_scale / comb_bottom),
@@ -119,7 +125,7 @@ fn on_lid(radius: Int, outline: [Point], paragraphs: [Paragraph], style: Style) 
     Draft {
       comb: try combs.max_by(comb => comb.scale),
       lines: block.lines_at(0, top),
-      breaks: block.breaks,
+      flaws: block.breaks,
     }
   })
 }

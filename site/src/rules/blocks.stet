@@ -39,7 +39,7 @@ fn Block.add(edit self, part: Part, setting: Setting, style: Style) {
       @height += leading * size / em
       @breaks += 1
     } else if not @lines.is_empty() {
-      @height += if part is :weight(_) { style.grown(110, 170) } else { style.grown(70, 60) }
+      @height += style.grown(70, if part is :weight(_) | :producer { 250 } else { 60 })
     }
 
     y = @height + (max(ascent, -row.ink.top) * size).ceil_div(em)

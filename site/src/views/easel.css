@@ -1,6 +1,6 @@
 .easel {
   position: relative;
-  width: min(100cqw, 100cqh / var(--tallness));
+  width: min(100cqw / var(--room-across), 100cqh / var(--room-down));
   aspect-ratio: 1 / var(--tallness);
   user-select: none;
 }
@@ -12,6 +12,17 @@ canvas {
   border-radius: 12px;
   box-shadow: 0 0 0 1px var(--border);
 }
+
+.cut-line {
+  position: absolute;
+  border: 1px dashed #fff8e6;
+  outline: 1px solid rgb(42 20 4 / 0.45);
+  outline-offset: -1px;
+  pointer-events: none;
+}
+
+canvas:has(+ .cut-line) { border-radius: 0; }
+.round canvas:has(+ .cut-line), .round .cut-line { border-radius: 50%; }
 
 .see-through canvas {
   background: repeating-conic-gradient(#f2efe9 0 25%, #dcd8d0 0 50%) 0 0 / 20px 20px;

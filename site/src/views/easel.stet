@@ -1,21 +1,39 @@
 // The canvas, which is painted again whenever the picture or its size on the screen changes.
 import browser
+import ../fitting
 import ../hive
-import ../paint/label
+import ../paint/label { picture_reach }
 import ../paint/picture
 import ../playback
+import ../rules/format { bleed }
 import ../studio
 import ./pins { Pins }
+
+fn description() -> Text {
+  comb = "A backlit honeycomb. Its outline is: {studio.design.outline.label}."
+  lines = fitting.shown?.lines else []
+  if lines.is_empty() { return comb }
+  "{comb} The label reads: {lines.map(line => line.text).join("\n")}"
+}
+
+// A start can be outside the outline, and so off a label's edge. This is how much room to leave in
+// one direction so that its pin is still in reach, as a multiple of the label's width.
+fn room_for_pins(length: F64, middle: F64) -> F64 {
+  reach = (middle - length / 2.0).abs() + picture_reach * hive.framing.scale
+  max(length, 2.0 * reach) / hive.framing.width
+}
 
 pub view Easel(shows_pins: Bool) {
   var pixels = 0
 
   task repaint {
-    restart on @pixels, studio.design, playback.progress
+    restart on @pixels, studio.design, playback.progress, fitting.shown
 
     await next_draw()
     canvas = document.element("canvas#picture")
-    if @pixels > 0 { picture.paint(canvas, @pixels, hive.scene) }
+    if @pixels > 0 {
+      picture.paint(canvas, F64(@pixels) / hive.framing.width, hive.scene)
+    }
   }
 
   fn measure(canvas: HTMLCanvasElement) {
@@ -35,17 +53,28 @@ pub view Easel(shows_pins: Bool) {
   <div
     class="easel"
     class.see-through={studio.design.backdrop == :clear}
-    style.--tallness={label.tallness(studio.design)}
+    class.round={studio.design.format == :lid}
+    style.--tallness={hive.framing.height / hive.framing.width}
+    style.--room-across={room_for_pins(hive.framing.width, hive.framing.x)}
+    style.--room-down={room_for_pins(hive.framing.height, hive.framing.y)}
   >
     <canvas
       id="picture"
       role="img"
-      aria-label="A backlit honeycomb. Its outline is: {studio.design.outline.label}."
+      aria-label={description()}
       on.mount={await watch_size(element)}
     ></canvas>
+    if fitting.shown is not none {
+      <div
+        class="cut-line"
+        style.inset="{100.0 * F64(bleed) / hive.framing.height}% {100.0 * F64(bleed) / hive.framing.width}%"
+      ></div>
+    }
     if shows_pins { <Pins/> }
     if not hive.is_sound {
       <p role="alert">"This comb's walls don't fit together. Move a start a little, or undo."</p>
+    } else if not fitting.is_fitted {
+      <p role="alert">"This doesn't all fit. Try a larger label, or fewer words."</p>
     }
   </div>
 }

@@ -1,9 +1,26 @@
 import ../rules/design { Backdrop, Line, longest_line }
+import ../rules/format { Format }
 import ../studio
 
 pub view Lettering() {
   <section>
     <h2>"Label"</h2>
+    <div class="choice">
+      "Format"
+      <div class="segmented" role="group" aria-label="Format">
+        for format in Format.all {
+          // There's an outline that's called Jar, too.
+          <button
+            class="small"
+            aria-label="{format.label} format"
+            aria-pressed={studio.design.format == format}
+            on.click={studio.change(it => it.format = format)}
+          >
+            {format.label}
+          </button>
+        }
+      </div>
+    </div>
     <LineField
       label="Name"
       line={studio.design.title}

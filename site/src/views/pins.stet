@@ -4,7 +4,6 @@ import icons { Icon }
 import page
 import widgets/toasts
 import ../hive
-import ../paint/label { picture_reach }
 import ../rules/design { Design }
 import ../rules/handles { Handle, Place }
 import ../rules/plan { Spot, most_starts }
@@ -19,10 +18,11 @@ var grip: Grip? = none
 // The place in the comb that a pointer is over.
 fn place_of(event: PointerEvent) -> Place {
   box = page.rect("#picture") else panic("there's no picture")
-  scale = 2.0 * picture_reach / box.width
+  framing = hive.framing
+  pixel = framing.width / box.width
   Place.nearest(
-    (event.client_x - box.x) * scale - picture_reach,
-    (event.client_y - box.y) * scale - picture_reach,
+    ((event.client_x - box.x) * pixel - framing.x) / framing.scale,
+    ((event.client_y - box.y) * pixel - framing.y) / framing.scale,
   )
 }
 
@@ -121,10 +121,19 @@ pub view Pins() {
 }
 
 // How far a coordinate is from the picture's left or top, as a percentage of the picture's width.
-fn offset(coordinate: Int) -> F64 { 50.0 + 50.0 * F64(coordinate) / picture_reach }
+// `middle` is how far the middle of the comb is.
+fn offset(middle: F64, coordinate: Int) -> F64 {
+  100.0 * (middle + F64(coordinate) * hive.framing.scale) / hive.framing.width
+}
 
 view Placed(at: Spot, children: view()) {
-  <div class="placed" style.left="{offset(at.x)}cqw" style.top="{offset(at.y)}cqw">children()</div>
+  <div
+    class="placed"
+    style.left="{offset(hive.framing.x, at.x)}cqw"
+    style.top="{offset(hive.framing.y, at.y)}cqw"
+  >
+    children()
+  </div>
 }
 
 view Knob(handle: Handle, children: view(), ...button) {

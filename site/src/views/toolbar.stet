@@ -1,6 +1,7 @@
 import browser
 import icons { Icon }
 import widgets/toasts
+import ../fitting
 import ../hive
 import ../paint/picture
 import ../rules/design { file_name }
@@ -15,7 +16,7 @@ action save_picture() {
 
   name = file_name(studio.design.title)
   canvas = document.create_element("canvas")
-  picture.paint(canvas, saved_pixels, hive.scene)
+  picture.paint(canvas, F64(saved_pixels) / hive.framing.width, hive.scene)
   if await canvas.blob("image/png") is some(blob) {
     Files.download(File([blob], name, type: "image/png"))
   } else {
@@ -59,7 +60,7 @@ pub view Toolbar() {
     <button class="ghost" on.click={copy_link()}><Icon name={icons.link}/>"Copy link"</button>
     <button
       class="primary"
-      disabled={not hive.is_sound}
+      disabled={not hive.is_sound or not fitting.is_fitted}
       aria-busy={save_picture.running}
       on.click={save_picture()}
     >
