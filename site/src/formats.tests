@@ -1,6 +1,6 @@
 // Jar and lid labels, as the page shows them.
-import test_tabs { css, role }
-import ./helpers { census_of, let_it_paint, lines_on, open_finished, open_showing }
+import test_tabs { BrowserTab, css, role, wait }
+import ./helpers { census_of, enter, let_it_paint, lines_on, open_finished, open_showing }
 import ./rules/design { Design }
 import ./rules/helpers as samples { fully_worded }
 
@@ -43,5 +43,86 @@ test "a label that doesn't fit says so, and shows its comb and pins with no lett
   expect tab.is_visible(role(:alert, too_much)) and tab.is_disabled("Save picture")
   expect lines_on(tab) == [] and tab.is_visible("Start 1") and census_of(tab) == [14, 12, 317, 1]
   tab.click(each("Lid format", "Picture format"))
+  expect not tab.is_visible(too_much) and tab.is_enabled("Save picture")
+}
+
+fn fields_of(tab: BrowserTab) -> List<Text> {
+  ["Width", "Height", "Name", "Small print", "Weight", "Producer", "Batch"].map(it => tab.value(it))
+}
+
+test "each field is printed, kept and undone as one step" {
+  set_time_limit(120s)
+  tab = open_finished()
+  tab.click("Jar format")
+  expect fields_of(tab) == ["90", "60", "", "", "", "", ""]
+  for (field, text) in [
+    ("Width", "60"), ("Height", " 80 "), ("Weight", "250"), ("Producer", "a.  McBee"),
+    ("Batch", "7b"),
+  ] {
+    enter(tab, field, text)
+  }
+
+  expect lines_on(tab) == ["250 g (8.8 oz)", "a.  McBee", "7b"]
+  expect fields_of(open_finished()) == ["60", "80", "", "", "250", "a.  McBee", "7b"]
+  for _ in 0..4 { tab.click("Undo") }
+  expect fields_of(tab) == ["60", "60", "", "", "", "", ""]
+}
+
+test "a lid and a jar label each keep their own size" {
+  tab = open_showing(fully_worded())
+  tab.click("Lid format")
+  expect tab.value("Diameter") == "60" and not tab.is_visible("Weight")
+  enter(tab, "Diameter", "150")
+  tab.click("Jar format")
+  expect fields_of(tab)[..2] == ["90", "60"] and tab.value("Weight") == "340"
+  tab.click("Lid format")
+  expect tab.value("Diameter") == "150"
+}
+
+test "a weight is printed in grams and ounces, until it's blanked" {
+  set_time_limit(120s)
+  tab = open_finished()
+  tab.click("Jar format")
+  for (grams, printed) in [
+    ("50", "50 g (1.8 oz)"), ("454", "454 g (16 oz)"), ("1001", "1001 g (35.3 oz)"), ("", ""),
+  ] {
+    enter(tab, "Weight", grams)
+    expect lines_on(tab).join(" ") == printed
+  }
+}
+
+test "a weight or a measure that's out of range is refused with the range, and is no edit" {
+  set_time_limit(120s)
+  tab = open_showing(fully_worded())
+  before = fields_of(tab)
+  (grams, millimeters) = ("whole grams, from 10 to 5000", "whole millimeters, from 40 to 150")
+  for (field, text, range) in [
+    ("Weight", "9", grams), ("Weight", "5001", grams), ("Weight", "12.5", grams),
+    ("Weight", "1e2", grams), ("Width", "39", millimeters), ("Width", "151", millimeters),
+    ("Height", "", millimeters), ("Height", "60.5", millimeters),
+  ] {
+    enter(tab, field, text)
+    expect tab.is_visible("{field} has to be {range}.")
+    expect fields_of(tab) == before and tab.is_disabled("Undo")
+    wait(10s)
+    expect not tab.is_visible("{field} has to be {range}.")
+  }
+}
+
+test "a long name wraps, and words that don't fit are kept until the label is large enough" {
+  set_time_limit(120s)
+  tab = open_showing(fully_worded())
+  name = "Hollow Oak Farm Raw Unfiltered Spring Wildflower Honey 2027"
+  tab.type("Name", name)
+  expect lines_on(tab).join(" ").starts_with(name) and lines_on(tab)[0].size < name.size
+  for (field, number) in [("Weight", "1001"), ("Width", "40"), ("Height", "40")] {
+    enter(tab, field, number)
+  }
+
+  expect tab.is_visible(too_much) and tab.is_disabled("Save picture")
+  tab.reload()
+  expect tab.is_visible(too_much) and tab.is_disabled("Save picture") and tab.value("Name") == name
+  enter(tab, "Width", "150")
+  enter(tab, "Height", "100")
   expect not tab.is_visible(too_much) and tab.is_enabled("Save picture")
 }

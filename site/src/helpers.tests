@@ -79,6 +79,12 @@ pub fn lines_on(tab: BrowserTab) -> List<Text> {
   lettering.lines().map(line => Text(line))
 }
 
+// A number isn't taken until it's finished.
+pub fn enter(tab: BrowserTab, field: Str, number: Str) {
+  tab.type(field, number)
+  tab.press("enter")
+}
+
 pub fn save(tab: BrowserTab) -> TestFile {
   count = tab.downloads().size
   tab.click("Save picture")

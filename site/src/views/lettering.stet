@@ -1,5 +1,7 @@
-import ../rules/design { Backdrop, Line, longest_line }
-import ../rules/format { Format }
+import widgets/toasts
+import ../rules/design { Backdrop, Line, Producer, longest_line, longest_producer }
+import ../rules/format { Format, Measure, least_measure, most_measure }
+import ../rules/weight { Grams, least_grams, most_grams }
 import ../studio
 
 pub view Lettering() {
@@ -21,6 +23,7 @@ pub view Lettering() {
         }
       </div>
     </div>
+    <Measures/>
     <LineField
       label="Name"
       line={studio.design.title}
@@ -30,9 +33,10 @@ pub view Lettering() {
     <LineField
       label="Small print"
       line={studio.design.subtitle}
-      example="Raw wildflower, 340 g"
+      example="Raw wildflower honey"
       on.write={studio.adjust(it => it.subtitle = value)}
     />
+    if studio.design.format == :jar { <JarWording/> }
     <div class="choice">
       "Backdrop"
       <div class="segmented" role="group" aria-label="Backdrop">
@@ -48,6 +52,80 @@ pub view Lettering() {
       </div>
     </div>
   </section>
+}
+
+view Measures() {
+  design = studio.design
+
+  match design.format {
+    :picture => {}
+    :jar => {
+      <MeasureField label="Width" measure={design.jar_width} on.set={studio.change(it => it.jar_width = value)}/>
+      <MeasureField label="Height" measure={design.jar_height} on.set={studio.change(it => it.jar_height = value)}/>
+    }
+    :lid => {
+      <MeasureField label="Diameter" measure={design.lid_diameter} on.set={studio.change(it => it.lid_diameter = value)}/>
+    }
+  }
+}
+
+view MeasureField(label: Str, measure: Measure, on.set: Measure) {
+  fn enter(typed: Str) {
+    if typed.trim().to_int() is some(number) and Measure.of(number) is some(entered) {
+      on.set(entered)
+    } else {
+      refuse("{label} has to be whole millimeters, from {least_measure} to {most_measure}.")
+    }
+  }
+
+  <NumberField label={label} unit="mm" text="{measure}" on.enter={enter(value)}/>
+}
+
+fn refuse(reason: Str) { toasts.show(reason, kind: :warning) }
+
+fn enter_weight(typed: Str) {
+  if typed.is_blank() {
+    studio.change(it => it.weight = none)
+  } else if typed.trim().to_int() is some(number) and Grams.of(number) is some(grams) {
+    studio.change(it => it.weight = grams)
+  } else {
+    refuse("Weight has to be whole grams, from {least_grams} to {most_grams}.")
+  }
+}
+
+fn write_producer(producer: Producer) { studio.adjust(it => it.producer = producer) }
+
+view JarWording() {
+  grams = studio.design.weight.map(it => "{it}") else ""
+
+  <NumberField label="Weight" unit="g" text={grams} on.enter={enter_weight(value)}/>
+  <label class="choice">
+    "Producer"
+    <input
+      maxlength={longest_producer}
+      placeholder="Your name and address"
+      value={studio.design.producer}
+      on.input={write_producer(value)}
+      on.change={studio.finish_gesture()}
+    />
+  </label>
+  <LineField
+    label="Batch"
+    line={studio.design.batch}
+    example="Lot and best-before date"
+    on.write={studio.adjust(it => it.batch = value)}
+  />
+}
+
+// A number is only taken once it's finished, since 5001 would pass through 50 and 500 on its way.
+view NumberField(label: Str, unit: Str, text: Str, on.enter: Text) {
+  <label class="choice">
+    {label}
+    <span class="input">
+      <input inputmode="numeric" aria-label={label} value={text} on.change={on.enter(value)}/>
+      {unit}
+    </span>
+  </label>
 }
 
 // All that's typed before the field is left is one step for Undo.
