@@ -1,24 +1,19 @@
 import browser
 import icons { Icon }
 import widgets/toasts
+import ../files/saving
 import ../fitting
 import ../hive
-import ../paint/picture
 import ../rules/design { file_name }
 import ../rules/link
 import ../studio
-
-// That's 20 cm across, when it's printed at 300 dots to the inch.
-const saved_pixels = 2400
 
 action save_picture() {
   skip if running
 
   name = file_name(studio.design.title)
-  canvas = document.create_element("canvas")
-  picture.paint(canvas, F64(saved_pixels) / hive.framing.width, hive.scene)
-  if await canvas.blob("image/png") is some(blob) {
-    Files.download(File([blob], name, type: "image/png"))
+  if await saving.png_of(hive.scene) is some(png) {
+    Files.download(Files.from_bytes(name, "image/png", png))
   } else {
     toasts.show("This browser couldn't make the picture.", kind: :error)
   }

@@ -1,0 +1,177 @@
+// These open a saved jar or lid label, and measure what's in it.
+import test_tabs { BrowserTab, TestFile }
+import ./helpers { enter, lines_on, open_finished, open_showing, save, show }
+import ./ink { Inked, columns_in, height_of, inked_in, millimeters }
+import ./marks { comb_of, expect_marks }
+import ./png { Image }
+import ./rules/design { Design }
+import ./rules/helpers as samples { fully_worded }
+import ./rules/point { Point }
+
+with test_tabs
+
+fn on_clear(design: Design) -> Design { Design { ..design, backdrop: :clear } }
+
+// That's 23,622 dots to the meter, both ways.
+fn is_600_dots_to_the_inch(file: TestFile) -> Bool {
+  file.body[37..50] == concat(["pHYs", [0, 0, 0x5c, 0x46, 0, 0, 0x5c, 0x46, 1]])
+}
+
+// It has the lines that the page says it has, and all its ink is 5 mm from the file's edges.
+fn expect_whole(tab: BrowserTab, image: Image) -> Inked {
+  inked = inked_in(image)
+  expect inked.lines.size == lines_on(tab).size
+  expect millimeters(max(inked.comb.right - inked.comb.left, inked.comb.bottom - inked.comb.top))
+    >= 20.0
+  for area in inked.lines + [inked.comb] {
+    expect millimeters(min(area.left, image.width - area.right)) >= 5.0
+    expect millimeters(min(area.top, image.height - area.bottom)) >= 5.0
+  }
+
+  inked
+}
+
+// The heights of the first letters of the line that begins with some text.
+fn heights_of(tab: BrowserTab, image: Image, inked: Inked, text: Str) -> List<F64> {
+  line = lines_on(tab).find_where(line => line.starts_with(text)) else panic("there's no such line")
+  columns_in(image, inked.lines[line])[..text.size].map(letter => height_of(image, letter))
+}
+
+// A capital is at least 0.65 of its type's size, and a point is 1/72 of an inch.
+fn capital_of(points: F64) -> F64 { 0.65 * points * 25.4 / 72.0 }
+
+test "a jar label is saved at 600 dots to the inch, dark to its edges and with no cut line" {
+  set_time_limit(240s)
+  file = save(open_showing(fully_worded()))
+  image = png.decode(file.body)
+  expect file.name == "hollow-oak-honey.png" and is_600_dots_to_the_inch(file)
+  expect (image.width, image.height) == (2220, 1512)
+
+  // The cut is 47 dots in, and nothing changes suddenly on the way across it.
+  for along in 0..1500 by 7 {
+    for inward in 0..70 {
+      for (x, y, right, down) in [
+        (inward, along, 1, 0),
+        (2219 - inward, along, -1, 0),
+        (along + 360, inward, 0, 1),
+        (along + 360, 1511 - inward, 0, -1),
+      ] {
+        color = image.pixel(x, y)
+        expect color.a == 255 and color.g < 110 and color.b < 30
+        expect (color.r - image.pixel(x + right, y + down).r).abs() < 6
+      }
+    }
+  }
+}
+
+test "a jar label has all its lettering, large enough and inside the margin" {
+  set_time_limit(240s)
+  (jar_width, jar_height) = each((90, 60), (60, 80), (70, 42))
+  tab = open_showing(on_clear(Design { ..fully_worded(), jar_width, jar_height }))
+  image = png.decode(save(tab).body)
+  inked = expect_whole(tab, image)
+  expect height_of(image, columns_in(image, inked.lines[0])[0]) >= capital_of(12.0)
+  expect heights_of(tab, image, inked, "340").all(height => height >= 4.0)
+  for line in inked.lines[1..] { expect height_of(image, line) >= capital_of(8.0) }
+
+  expect heights_of(tab, image, inked, "Lot")[0] >= capital_of(8.0)
+}
+
+test "a weight's figures are tall enough, even on a label that's crowded" {
+  set_time_limit(240s)
+  (weight, least) = each((47, 2.0), (196, 3.0), (852, 4.0), (1001, 6.0), (4713, 6.0))
+  tab = open_showing(on_clear(Design { ..fully_worded(), weight, jar_height: 45 }))
+  image = png.decode(save(tab).body)
+  expect heights_of(tab, image, expect_whole(tab, image), "{weight}").all(height => height >= least)
+}
+
+test "the longest wording is whole, with letters that reach far from their lines" {
+  set_time_limit(240s)
+  tab = open_showing(on_clear(Design {
+    ..fully_worded(),
+    jar_width: 64,
+    jar_height: 90,
+    title: "Hollow Oak Farm Raw Unfiltered Spring Wildflower Honey 2027",
+    subtitle: "jiffy fjord ".repeat(5),
+    producer: "Ångström 🐝 דבש Ǻgy| ".repeat(6),
+    batch: "WW|W ".repeat(12),
+  }))
+
+  _ = expect_whole(tab, png.decode(save(tab).body))
+}
+
+test "a lid's comb and lettering are within 27 mm of its center, and its backdrop within 32" {
+  set_time_limit(240s)
+  tab = open_showing(Design { ..fully_worded(), format: :lid })
+  file = save(tab)
+  dark = png.decode(file.body)
+  expect (dark.width, dark.height) == (1512, 1512) and is_600_dots_to_the_inch(file)
+  tab.click("Clear")
+  clear = png.decode(save(tab).body)
+  expect expect_whole(tab, clear).lines.size == 2
+  for y in 0..1512 {
+    for x in 0..1512 {
+      reach = (F64(x) - 755.5).hypot(F64(y) - 755.5) * 25.4 / 600.0
+      if reach > 27.0 { expect clear.pixel(x, y).a == 0 }
+      if not reach.is_near(32.0, 0.1) {
+        expect dark.pixel(x, y).a == if reach < 32.0 { 255 } else { 0 }
+      }
+    }
+  }
+}
+
+test "a saved label has the whole comb at an even scale, with the moment and marks that show" {
+  set_time_limit(240s)
+  tab = open_showing(on_clear(fully_worded()))
+  tab.type("Progress", "450")
+  image = png.decode(save(tab).body)
+
+  // With its rim, the hexagon is 113.5 mm wide and 129.8 high.
+  comb = inked_in(image).comb
+  scale = F64(comb.right - comb.left) / 11_350.0
+  expect (F64(comb.bottom - comb.top) / scale).is_near(12_980.0, 40.0)
+  color_of = Magnifier {
+    image,
+    x: (comb.left + comb.right) / 2,
+    y: (comb.top + comb.bottom) / 2,
+    scale,
+  }
+
+  expect_marks(comb_of(fully_worded(), 0), at => color_of.at(at))
+
+  // The nest has no brood yet.
+  expect color_of.at(Point(300, 3300)).r > 230
+}
+
+data Magnifier { image: Image, x: Int, y: Int, scale: F64 }
+
+fn Magnifier.at(self, point: Point) -> test_tabs.TestColor {
+  @image.pixel(
+    @x + (F64(point.x) * @scale).round().to_int_clamped(),
+    @y + (F64(point.y) * @scale).round().to_int_clamped(),
+  )
+}
+
+test "a size that's typed just before Save picture is the size that's saved" {
+  set_time_limit(120s)
+  tab = open_showing(fully_worded())
+  tab.type("Height", "150")
+  expect save(tab).body.be32(20) == 3638
+}
+
+// This was copied before there were formats. It's Three ways, named Oak.
+const older_link = "/?comb=eyJwbGFuIjp7InN0YXJ0cyI6W3siYXQiOnsieCI6LTMxMDAsInkiOi0xOTAwfSwidGlsdCI6LTE0LCJzaXplIjoid29ya2VyIn0seyJhdCI6eyJ4IjozMDAwLCJ5IjotMjUwMH0sInRpbHQiOjgsInNpemUiOiJkcm9uZSJ9LHsiYXQiOnsieCI6MzAwLCJ5IjozMzAwfSwidGlsdCI6MjYsInNpemUiOiJ3b3JrZXIifV0sIndvcmtlcl93aWR0aCI6NTQwLCJkcm9uZV93aWR0aCI6NjkwLCJzcXVlZXplIjo3MH0sIm91dGxpbmUiOiJoZXhhZ29uIiwibmVzdCI6eyJhdCI6eyJ4IjowLCJ5IjoxNTAwfSwiYnJvb2QiOjE0LCJwb2xsZW4iOjEwfSwiaG9uZXkiOiJjbG92ZXIiLCJtYXJrc19vZGRfY2VsbHMiOnRydWUsInRyYWNlc19saW5lcyI6ZmFsc2UsImJhY2tkcm9wIjoiZGFyayIsInRpdGxlIjoiT2FrIiwic3VidGl0bGUiOiIifQ"
+
+test "an older link opens as a picture, which is the same after a visit to Jar" {
+  set_time_limit(240s)
+  tab = open_finished()
+  tab.visit(older_link)
+  expect tab.attribute("Picture format", "aria-pressed") == "true"
+  first = save(tab)
+  expect first.name == "oak.png" and not is_600_dots_to_the_inch(first)
+  expect first.body.be32(16) == 2400 and first.body.be32(20) == 2760
+  tab.click("Jar format")
+  enter(tab, "Weight", "340")
+  tab.click("Picture format")
+  expect save(tab) == first
+}
