@@ -2,6 +2,7 @@
 import json { Json }
 import ./format { Cut, Format, Measure }
 import ./outline { Outline }
+import ./paper { Paper }
 import ./plan { Plan }
 import ./stores { Nest }
 import ./weight { Grams }
@@ -46,6 +47,7 @@ pub data Design {
   weight: Grams? = none,
   producer: Producer = "",
   batch: Line = "",
+  paper: Paper = :a4,
 }
 
 pub Design is Json
