@@ -66,7 +66,7 @@ small { color: var(--muted-foreground); }
   font-weight: 400;
 }
 
-.choice input { grid-column: auto; width: 100%; }
+.choice input, .choice .input { grid-column: auto; width: 100%; }
 .choice .segmented { display: flex; width: 100%; }
 .choice .segmented button { flex: 1; padding-inline: 0.2rem; height: auto; }
 

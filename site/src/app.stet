@@ -10,6 +10,7 @@ import ./views/lettering { Lettering }
 import ./views/odd_cells { OddCells }
 import ./views/pins
 import ./views/player { Player }
+import ./views/printing { Printing }
 import ./views/settings { CellSizes, Filling, Outlines }
 import ./views/start_list { StartList }
 import ./views/toolbar { Toolbar }
@@ -65,6 +66,7 @@ view Page() {
       <OddCells/>
       <Filling/>
       <Lettering/>
+      <Printing/>
     </div>
     <Tooltips/>
     <ToastList/>

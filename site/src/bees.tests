@@ -48,3 +48,13 @@ test "a saved design that fails its check still opens, and can be mended" {
   tab.press_in("Start 4", "delete")
   expect_comb(tab)
 }
+
+test "a comb that fails its check stops a label's picture and its sheet" {
+  tab = open_finished()
+  tab.click("Jar format")
+  expect tab.is_enabled("Save picture") and tab.is_enabled("Save sheet")
+  tab.click("Add a start")
+  expect tab.is_visible(apology)
+    and tab.is_disabled("Save picture")
+    and tab.is_disabled("Save sheet")
+}

@@ -8,6 +8,10 @@ with test_tabs
 
 const too_much = "This doesn't all fit. Try a larger label, or fewer words."
 
+fn can_save(tab: BrowserTab) -> (Bool, Bool) {
+  (tab.is_enabled("Save picture"), tab.is_enabled("Save sheet"))
+}
+
 test "a label shows its bleed and its cut line, and no format changes a total" {
   tab = open_finished()
   expect tab.attribute("Picture format", "aria-pressed") == "true"
@@ -40,7 +44,7 @@ test "a lid has just the name and the small print, and the rest is back on the j
 
 test "a label that doesn't fit says so, and shows its comb and pins with no lettering" {
   tab = open_showing(Design { ..fully_worded(), jar_width: 40, jar_height: 40 })
-  expect tab.is_visible(role(:alert, too_much)) and tab.is_disabled("Save picture")
+  expect tab.is_visible(role(:alert, too_much)) and can_save(tab) == (false, false)
   expect lines_on(tab) == [] and tab.is_visible("Start 1") and census_of(tab) == [14, 12, 317, 1]
   tab.click(each("Lid format", "Picture format"))
   expect not tab.is_visible(too_much) and tab.is_enabled("Save picture")
@@ -119,10 +123,10 @@ test "a long name wraps, and words that don't fit are kept until the label is la
     enter(tab, field, number)
   }
 
-  expect tab.is_visible(too_much) and tab.is_disabled("Save picture")
+  expect tab.is_visible(too_much) and can_save(tab) == (false, false)
   tab.reload()
-  expect tab.is_visible(too_much) and tab.is_disabled("Save picture") and tab.value("Name") == name
+  expect tab.is_visible(too_much) and can_save(tab) == (false, false) and tab.value("Name") == name
   enter(tab, "Width", "150")
   enter(tab, "Height", "100")
-  expect not tab.is_visible(too_much) and tab.is_enabled("Save picture")
+  expect not tab.is_visible(too_much) and can_save(tab) == (true, true)
 }

@@ -85,9 +85,15 @@ pub fn enter(tab: BrowserTab, field: Str, number: Str) {
   tab.press("enter")
 }
 
-pub fn save(tab: BrowserTab) -> TestFile {
+pub fn copy_link(tab: BrowserTab) -> Text {
+  tab.click("Copy link")
+  address = tab.copied() else panic("nothing was copied")
+  "/?" + (address.cut('?').1 else panic("the link has no design"))
+}
+
+pub fn save(tab: BrowserTab, button: Str = "Save picture") -> TestFile {
   count = tab.downloads().size
-  tab.click("Save picture")
+  tab.click(button)
 
   // The browser encodes it in real time, which one long wait on the page's clock would skip past.
   while tab.downloads().size == count { wait(10ms) }

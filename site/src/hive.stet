@@ -29,6 +29,7 @@ pub live scene = Scene {
   layout: fitting.shown,
 }
 
+pub live can_save = @is_sound and fitting.is_fitted
 pub live framing = Framing(studio.design, fitting.shown)
 
 pub fn is_crowded_out(start: Size) -> Bool { @built is some(built) and not built.has_grown[start] }

@@ -1,13 +1,7 @@
-import test_tabs { BrowserTab }
-import ./helpers { census_of, open_finished, point_at, press_at, tilts }
+import test_tabs
+import ./helpers { census_of, copy_link, open_finished, point_at, press_at, tilts }
 
 with test_tabs
-
-fn copy_link(tab: BrowserTab) -> Text {
-  tab.click("Copy link")
-  link = tab.copied() else panic("nothing was copied")
-  "/?" + (link.cut('?').1 else panic("the link has no design"))
-}
 
 test "the design is still there after a reload, even in the middle of typing" {
   set_time_limit(120s)

@@ -93,7 +93,7 @@ fn Code.read(self, edit bits: Reader) -> Int {
   panic("the picture has a code that means nothing")
 }
 
-fn inflate(packed: [u8]) -> List<u8> {
+pub fn inflate(packed: [u8]) -> List<u8> {
   var bits = low_bits.reader(packed), bytes = List<u8>()
   loop {
     is_last = bits.unsigned(1) == 1

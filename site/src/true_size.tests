@@ -166,7 +166,7 @@ test "an older link opens as a picture, which is the same after a visit to Jar" 
   set_time_limit(240s)
   tab = open_finished()
   tab.visit(older_link)
-  expect tab.attribute("Picture format", "aria-pressed") == "true"
+  expect tab.attribute("Picture format", "aria-pressed") == "true" and tab.is_disabled("Save sheet")
   first = save(tab)
   expect first.name == "oak.png" and not is_600_dots_to_the_inch(first)
   expect first.body.be32(16) == 2400 and first.body.be32(20) == 2760

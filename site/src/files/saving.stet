@@ -2,6 +2,7 @@
 import browser
 import ../paint/label { picture_reach }
 import ../paint/picture { Scene }
+import ./pdf { Packed }
 import ./resolution
 
 // That's 20 cm across, when it's printed at 300 dots to the inch.
@@ -20,4 +21,29 @@ pub fn png_of(scene: Scene) -> List<u8>? {
   blob = try await painted(scene).blob("image/png")
   png = (await blob.array_buffer() catch _ { return none }).list()
   if scene.layout is none { png } else { resolution.recorded_in(png) }
+}
+
+// Returns none if the browser can't make it, or if the scene is a picture and not a label.
+pub fn pdf_of(scene: Scene) -> List<u8>? {
+  cut = try scene.layout?.cut
+  label = await packed(painted(scene)) catch _ { return none }
+  pdf.sheet(scene.design.paper, cut, try label)
+}
+
+fn packed(canvas: HTMLCanvasElement) -> Packed? {
+  (width, height) = (canvas.width, canvas.height)
+  dots = (try canvas.get_context("2d")).get_image_data(0, 0, width, height).data.list()
+  var colors = List.filled(3 * width * height, u8(0))
+  var opacities = List.filled(width * height, u8(0))
+  for dot in 0..width * height {
+    for part in 0..3 { colors[3 * dot + part] = dots[4 * dot + part] }
+    opacities[dot] = dots[4 * dot + 3]
+  }
+
+  Packed { width, height, colors: await deflated(colors), opacities: await deflated(opacities) }
+}
+
+fn deflated(bytes: [u8]) -> List<u8> {
+  stream = Blob([Uint8Array(bytes)]).stream().pipe_through(CompressionStream(:deflate))
+  (await Response(stream).array_buffer()).list()
 }

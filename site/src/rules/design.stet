@@ -61,19 +61,19 @@ pub fn Design.cut(self) -> Cut? {
   }
 }
 
-// A name for the saved picture, without the punctuation that a file system might refuse.
-pub fn file_name(title: Str) -> Text {
+// A name for a saved file, without the punctuation that a file system might refuse.
+pub fn file_name(title: Str, extension: Str) -> Text {
   var plain = ""
   for letter in title.lower_ascii().chars {
     plain.push_char(if letter is 'a'..='z' | '0'..='9' or Int(letter) > 127 { letter } else { ' ' })
   }
 
   if plain.is_blank() {
-    "honeycomb.png"
+    "honeycomb.{extension}"
   } else {
-    "{plain.words().list().join("-").first_bytes(100)}.png"
+    "{plain.words().list().join("-").first_bytes(100)}.{extension}"
   }
 }
 
-expect file_name(" ../? ") == "honeycomb.png"
-expect file_name("Miel d'été, 2027") == "miel-d-été-2027.png"
+expect file_name(" ../? ", "png") == "honeycomb.png"
+expect file_name("Miel d'été, 2027", "png") == "miel-d-été-2027.png"

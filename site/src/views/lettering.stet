@@ -123,7 +123,7 @@ view NumberField(label: Str, unit: Str, text: Str, on.enter: Text) {
     {label}
     <span class="input">
       <input inputmode="numeric" aria-label={label} value={text} on.change={on.enter(value)}/>
-      {unit}
+      <span>{unit}</span>
     </span>
   </label>
 }

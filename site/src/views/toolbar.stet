@@ -2,7 +2,6 @@ import browser
 import icons { Icon }
 import widgets/toasts
 import ../files/saving
-import ../fitting
 import ../hive
 import ../rules/design { file_name }
 import ../rules/link
@@ -11,11 +10,22 @@ import ../studio
 action save_picture() {
   skip if running
 
-  name = file_name(studio.design.title)
+  name = file_name(studio.design.title, "png")
   if await saving.png_of(hive.scene) is some(png) {
     Files.download(Files.from_bytes(name, "image/png", png))
   } else {
     toasts.show("This browser couldn't make the picture.", kind: :error)
+  }
+}
+
+action save_sheet() {
+  skip if running
+
+  name = file_name(studio.design.title, "pdf")
+  if await saving.pdf_of(hive.scene) is some(pdf) {
+    Files.download(Files.from_bytes(name, "application/pdf", pdf))
+  } else {
+    toasts.show("This browser couldn't make the sheet.", kind: :error)
   }
 }
 
@@ -55,11 +65,18 @@ pub view Toolbar() {
     <button class="ghost" on.click={copy_link()}><Icon name={icons.link}/>"Copy link"</button>
     <button
       class="primary"
-      disabled={not hive.is_sound or not fitting.is_fitted}
+      disabled={not hive.can_save}
       aria-busy={save_picture.running}
       on.click={save_picture()}
     >
       <Icon name={icons.download}/>"Save picture"
+    </button>
+    <button
+      disabled={not hive.can_save or studio.design.format == :picture}
+      aria-busy={save_sheet.running}
+      on.click={save_sheet()}
+    >
+      <Icon name={icons.printer}/>"Save sheet"
     </button>
   </div>
 }
