@@ -189,12 +189,10 @@ test "on a label, a pin or the crown stays under the pointer, and a lever turns 
   set_time_limit(120s)
   hand = Hand(each(Pointer.mouse, Pointer.finger))
   show(hand.tab, Design { ..fully_worded(), format: each(:jar, :lid) })
-
-  // On a phone, the crown's right side is under start 3's lever.
-  for (knob, edge) in [("Start 1", 0.0), ("Brood nest", -12.0)] {
+  for knob in ["Start 1", "Start 3", "Brood nest"] {
     middle = hand.middle_of(knob)
-    hand.press(middle.plus(edge, 0.0))
-    hand.move_to(middle.plus(edge + 24.0, -18.0))
+    hand.press(middle)
+    hand.move_to(middle.plus(24.0, -18.0))
     hand.let_go()
     expect hand.middle_of(knob).is_near(middle.plus(24.0, -18.0))
     hand.tab.click("Undo")
@@ -240,4 +238,11 @@ test "a start that's off the edge of a label can still be dragged, and nothing s
   hand.move_to(middle.plus(30.0, -30.0))
   hand.let_go()
   expect hand.middle_of("Start 2").is_near(middle.plus(30.0, -30.0))
+}
+
+test "on a small phone, a label's pins don't bury its crown" {
+  hand = Hand(:finger)
+  hand.tab.resize(360, 740)
+  show(hand.tab, fully_worded())
+  expect not hand.tab.bounding_box("Start 3").overlaps(hand.tab.bounding_box("Brood nest"))
 }

@@ -1,5 +1,14 @@
 .pins { position: absolute; inset: 0; container-type: inline-size; cursor: crosshair; }
-.placed { position: absolute; }
+.placed { position: absolute; --dot: 1px; }
+
+/* A label's comb can be small, so its knobs shrink a little, or they'd bury each other. */
+.on-label .placed { --dot: clamp(0.65px, var(--comb-millimeter) / 2, 1px); }
+
+.start-number {
+  width: calc(24 * var(--dot));
+  height: calc(24 * var(--dot));
+  font-size: calc(0.8rem - 9 * (1px - var(--dot)));
+}
 
 button {
   position: absolute;
@@ -15,13 +24,13 @@ button {
 }
 
 /* Each knob is easier to catch than it looks. */
-button::after { content: ""; position: absolute; inset: -8px; border-radius: 50%; }
+button::after { content: ""; position: absolute; inset: calc(-8 * var(--dot)); border-radius: 50%; }
 button:active { cursor: grabbing; }
 button:focus-visible { outline: 3px solid white; outline-offset: 2px; }
 
 .nest {
-  width: 26px;
-  height: 26px;
+  width: calc(26 * var(--dot));
+  height: calc(26 * var(--dot));
   background: #2a1404;
   color: var(--gold);
   box-shadow: 0 0 0 2px #fff8e6;
@@ -33,7 +42,7 @@ button:focus-visible { outline: 3px solid white; outline-offset: 2px; }
   bottom: 0;
   left: -1.5px;
   width: 3px;
-  height: 38px;
+  height: calc(38 * var(--dot));
   background: #fff8e6;
   box-shadow: 0 0 0 1.5px #2a1404;
   transform-origin: bottom;
@@ -42,8 +51,8 @@ button:focus-visible { outline: 3px solid white; outline-offset: 2px; }
 
 .lever button {
   left: 50%;
-  width: 11px;
-  height: 11px;
+  width: calc(11 * var(--dot));
+  height: calc(11 * var(--dot));
   background: #fff8e6;
   cursor: ew-resize;
   pointer-events: auto;

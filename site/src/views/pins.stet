@@ -7,7 +7,7 @@ import ../hive
 import ../rules/design { Design }
 import ../rules/handles { Handle, Place }
 import ../rules/plan { Spot, most_starts }
-import ../rules/point { Point }
+import ../rules/point { Point, units_per_mm }
 import ../rules/starts
 import ../studio
 
@@ -89,6 +89,8 @@ pub view Pins() {
   // The keyboard's way to do what a click does is the button "Add a start".
   <div
     class="pins"
+    class.on-label={studio.design.format != :picture}
+    style.--comb-millimeter="{offset(0.0, units_per_mm)}cqw"
     role="presentation"
     on.pointerdown={@was_comb_pressed = event.target_is_self}
     on.click={if event.target_is_self and @was_comb_pressed { add_start(place_of(event)) }}
