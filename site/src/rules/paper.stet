@@ -55,13 +55,16 @@ pub type Mark = tick(Area) | ring(x: Int, y: Int, radius: Int)
 
 pub const mark_thickness = 16
 
-// A mark stops this short of a cut, so that it doesn't show if the cut is a little off.
+// A ring is cut just inside its line.
+const ring_clearance = 20
+
+// A tick stops this short of a cut, so that it doesn't show if the cut is a little off.
 const clearance = 50
 const tick_in_margin = 450
 
 pub fn marks(paper: Paper, cut: Cut) -> List<Mark> {
   if cut is :circle(_) {
-    radius = cut.width() / 2 + clearance
+    radius = cut.width() / 2 + ring_clearance
     return boxes(paper, cut)
       .map(box => Mark.ring((box.left + box.right) / 2, (box.top + box.bottom) / 2, radius))
   }

@@ -32,7 +32,7 @@ test "labels are turned only if more then fit" {
 
 test "A4 holds 8 lids of 60, and Letter holds 12" {
   expect boxes(:a4, :circle(60)).size == 8 and boxes(:letter, :circle(60)).size == 12
-  expect marks(:letter, :circle(60))[0] == :ring(4395, 4370, 3050)
+  expect marks(:letter, :circle(60))[0] == :ring(4395, 4370, 3020)
 }
 
 test "every mark is on the paper, 5 mm from its edges, and outside every cut" (
@@ -68,7 +68,7 @@ test "every edge of every cut has a tick in line with it at both ends, or else a
   for label in cuts_of(paper, cut) {
     if cut is :circle(_) {
       (x, y) = ((label.left + label.right) / 2, (label.top + label.bottom) / 2)
-      expect all.has(:ring(x, y, cut.width() / 2 + 50))
+      expect all.has(:ring(x, y, cut.width() / 2 + 20))
       continue
     }
 

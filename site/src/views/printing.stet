@@ -25,5 +25,8 @@ pub view Printing() {
       "One {studio.design.paper.label} sheet holds {count.with_noun("label", "labels")}. "
       "Print it at actual size, and not to fit the page."
     </small>
+    <small>
+      if cut is :circle(_) { "Cut just inside each gray ring." } else { "Cut in line with the gray ticks." }
+    </small>
   </section>
 }
