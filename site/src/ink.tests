@@ -1,5 +1,5 @@
-// Finds the comb and each line of lettering in a saved label whose backdrop is clear. Lengths are in
-// dots, and an area leaves out its right and bottom edges.
+// Finds the comb and each line of lettering in a saved label whose backdrop is clear. Lengths are
+// in dots, and an area leaves out its right and bottom edges.
 import ./png { Image }
 import ./rules/layout { Area }
 

@@ -1,5 +1,5 @@
-// Reads a sheet's PDF back as a viewer would: from its index to its page, and on to what that draws.
-// Places are in millimeters from the paper's top left.
+// Reads a sheet's PDF back as a viewer would: from its index to its page, and on to what that
+// draws. Places are in millimeters from the paper's top left.
 
 pub data Place { x: F64, y: F64 }
 
@@ -32,8 +32,8 @@ pub fn object_at(file: [u8], text: Str, key: Str) -> Object {
   (number, rows) = (number_after(text, key), index_of(file).lines().map(row => Text(row)))
   expect rows[0] == "xref" and rows[2 + number].size == 19
   start = rows[2 + number][..10].to_int() else panic("the index is damaged")
-  [heading, entries, next, ..] = file[start..min(file.size, start + 400)].split('\n').list()
-    else panic("an object is cut short")
+  [heading, entries, next, ..] =
+    file[start..min(file.size, start + 400)].split('\n').list() else panic("an object is cut short")
   expect heading == "{number} 0 obj".bytes
   if next == "endobj".bytes { return Object { entries: entries.utf8_lossy(), stream: [] } }
   from = start + heading.size + entries.size + next.size + 3
@@ -49,7 +49,9 @@ pub fn page_entries(file: [u8]) -> Text {
   object_at(file, pages, "/Kids").entries
 }
 
-fn millimeters(points: Str) -> F64 { (points.to_float() else panic("it's no number")) * 25.4 / 72.0 }
+fn millimeters(points: Str) -> F64 {
+  (points.to_float() else panic("it's no number")) * 25.4 / 72.0
+}
 
 pub fn page_of(file: [u8]) -> Page {
   entries = page_entries(file)
@@ -72,9 +74,15 @@ pub fn page_of(file: [u8]) -> Page {
           x: u * matrix[0] + v * matrix[2] + matrix[4],
           y: height - (u * matrix[1] + v * matrix[3] + matrix[5]),
         })
-        page.labels.push(Printed { top_left: corners[0], top_right: corners[1], bottom_left: corners[2] })
+
+        page.labels.push(Printed {
+          top_left: corners[0],
+          top_right: corners[1],
+          bottom_left: corners[2],
+        })
       }
-      ("re", [x, y, w, h]) => path = [Place { x, y: height - y - h }, Place { x: x + w, y: height - y }]
+      ("re", [x, y, w, h]) =>
+        path = [Place { x, y: height - y - h }, Place { x: x + w, y: height - y }]
       ("m", [x, y]) => path = [Place { x, y: height - y }]
       ("c", [x1, y1, x2, y2, x, y]) => {
         from = path[path.size - 1]
@@ -82,6 +90,7 @@ pub fn page_of(file: [u8]) -> Page {
           x: (from.x + 3.0 * (x1 + x2) + x) / 8.0,
           y: (from.y + 7.0 * height - 3.0 * (y1 + y2) - y) / 8.0,
         })
+
         path.push(Place { x, y: height - y })
       }
       ("f" | "s", []) => page.paths.push(replace(edit path, []))

@@ -10,8 +10,12 @@ const picture_pixels = 2400.0
 
 fn painted(scene: Scene) -> HTMLCanvasElement {
   canvas = document.create_element("canvas")
-  density =
-    if scene.layout is none { picture_pixels / (2.0 * picture_reach) } else { resolution.density }
+  density = if scene.layout is none {
+    picture_pixels / (2.0 * picture_reach)
+  } else {
+    resolution.density
+  }
+
   picture.paint(canvas, density, scene)
   canvas
 }

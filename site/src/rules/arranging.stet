@@ -15,6 +15,8 @@ data Draft { comb: Placement, lines: List<Line>, flaws: Int }
 
 // Returns none if it doesn't all fit.
 pub fn arrange(brief: Brief, measure: fn(Part, Str) -> Ink) -> Layout? {
+  claim if result is some(found) { layout.keeps_the_rules(found, brief) }
+
   paragraphs = brief.passages.map(passage => Paragraph {
     part: passage.part,
     settings: wording.settings(passage.text, text => measure(passage.part, text)),

@@ -22,12 +22,16 @@ pub type Cut = rectangle(width: Measure, height: Measure) | circle(diameter: Mea
 
 // Like all lengths on a label, these are in hundredths of a millimeter.
 pub fn Cut.width(self) -> Int {
+  claim if self is :rectangle(width, _) | :circle(width) { result == 100 * width }
+
   match self {
     :rectangle(width, _) | :circle(width) => width * units_per_mm
   }
 }
 
 pub fn Cut.height(self) -> Int {
+  claim if self is :rectangle(_, height) | :circle(height) { result == 100 * height }
+
   match self {
     :rectangle(_, height) | :circle(height) => height * units_per_mm
   }

@@ -33,6 +33,8 @@ fn Area.is_clear_of(self, other: Area) -> Bool {
 }
 
 fn Area.is_inside(self, cut: Cut) -> Bool {
+  claim result == is_3_mm_inside(self, cut)
+
   (x, y) = (max(@left.abs(), @right.abs()), max(@top.abs(), @bottom.abs()))
   (across, down) = (cut.width() / 2 - least_margin, cut.height() / 2 - least_margin)
   match cut {
@@ -43,6 +45,11 @@ fn Area.is_inside(self, cut: Cut) -> Bool {
 
 // The box around an outline and its rim.
 pub fn bounds_of(outline: [Point]) -> Area {
+  claim every corner in outline {
+    result.left + rim_reach <= corner.x <= result.right - rim_reach
+      and result.top + rim_reach <= corner.y <= result.bottom - rim_reach
+  }
+
   (xs, ys) = (outline.map(corner => Int(corner.x)), outline.map(corner => Int(corner.y)))
   (some(left), some(top), some(right), some(bottom)) =
     (xs.min(), ys.min(), xs.max(), ys.max()) else panic("the outline has no corners")
@@ -63,6 +70,11 @@ pub data Placement { x: Int, y: Int, scale: Int }
 
 // Where a part of the comb is on the label, rounded outward.
 fn Placement.of_area(self, area: Area) -> Area {
+  claim 1000 * (result.left - @x) <= area.left * @scale
+    and 1000 * (result.top - @y) <= area.top * @scale
+  claim 1000 * (result.right - @x) >= area.right * @scale
+    and 1000 * (result.bottom - @y) >= area.bottom * @scale
+
   Area {
     left: @x + (area.left * @scale).floor_div(full_scale),
     top: @y + (area.top * @scale).floor_div(full_scale),
@@ -80,6 +92,12 @@ pub data Line { part: Part, text: Text, ink: Ink, size: Int, x: Int, y: Int }
 
 // The box around its ink, rounded outward.
 pub fn Line.area(self) -> Area {
+  // The rules are stated with this, so it's pinned to the ink here.
+  claim 1000 * (result.left - @x) <= @ink.left * @size
+    and 1000 * (result.top - @y) <= @ink.top * @size
+  claim 1000 * (result.right - @x) >= @ink.right * @size
+    and 1000 * (result.bottom - @y) >= @ink.bottom * @size
+
   Area {
     left: @x + (@ink.left * @size).floor_div(em),
     top: @y + (@ink.top * @size).floor_div(em),
@@ -105,6 +123,8 @@ pub type Layout {
 
 // This is the only way to make a Layout. It returns none if the layout would break a rule.
 pub fn Layout.of(brief: Brief, comb: Placement, lines: [Line]) -> Layout? {
+  claim if result is some(layout) { keeps_the_rules(layout, brief) }
+
   bounds = bounds_of(brief.outline)
   longer_side = max(bounds.right - bounds.left, bounds.bottom - bounds.top) - 2 * rim_reach
   if longer_side * comb.scale < least_comb * full_scale { return none }
@@ -127,4 +147,58 @@ pub fn Layout.of(brief: Brief, comb: Placement, lines: [Line]) -> Layout? {
 
 fn words_of(part: Part, text: Str) -> List<(Part, Text)> {
   text.words().list().map(word => (part, Text(word)))
+}
+
+pub spec fn keeps_the_rules(layout: Layout, brief: Brief) -> Bool {
+  layout.cut == brief.cut
+    and layout.lines.flat_map(line => words_of(line.part, line.text))
+      == brief.passages.flat_map(passage => words_of(passage.part, passage.text))
+    and (every line in layout.lines { is_large_enough(line, brief.figure_height) })
+    and (every line in layout.lines { is_3_mm_inside(line.area(), brief.cut) })
+    and (every corner in brief.outline { is_3_mm_inside(layout.comb.of_corner(corner), brief.cut) })
+    and (every line in layout.lines {
+      are_apart(line.area(), layout.comb.of_area(bounds_of(brief.outline)))
+    })
+    and every later in 0..layout.lines.size {
+      every earlier in 0..later {
+        are_apart(layout.lines[earlier].area(), layout.lines[later].area())
+      }
+    }
+}
+
+// An inch is 72 points, and 2,540 hundredths of a millimeter.
+spec fn is_large_enough(line: Line, figure_height: Int) -> Bool {
+  line.size * 72 >= 8 * 2540
+    and (if line.part == :name { line.size * 72 >= 12 * 2540 })
+    and if line.part is :weight(grams) {
+      millimeters = if grams <= 50 {
+        2
+      } else if grams <= 200 {
+        3
+      } else if grams <= 1000 {
+        4
+      } else {
+        6
+      }
+
+      line.size * figure_height >= millimeters * 100 * 1000
+    }
+}
+
+spec fn is_3_mm_inside(area: Area, cut: Cut) -> Bool {
+  is_point_3_mm_inside(area.left, area.top, cut)
+    and is_point_3_mm_inside(area.right, area.top, cut)
+    and is_point_3_mm_inside(area.left, area.bottom, cut)
+    and is_point_3_mm_inside(area.right, area.bottom, cut)
+}
+
+spec fn is_point_3_mm_inside(x: Int, y: Int, cut: Cut) -> Bool {
+  match cut {
+    :rectangle(width, height) => x.abs() <= 50 * width - 300 and y.abs() <= 50 * height - 300
+    :circle(diameter) => x * x + y * y <= (50 * diameter - 300) * (50 * diameter - 300)
+  }
+}
+
+spec fn are_apart(a: Area, b: Area) -> Bool {
+  min(a.right, b.right) <= max(a.left, b.left) or min(a.bottom, b.bottom) <= max(a.top, b.top)
 }

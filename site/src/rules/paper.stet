@@ -43,11 +43,46 @@ fn grid_for(paper: Paper, cut: Cut) -> Grid {
 
 // Each label's box, which includes its bleed, a row at a time.
 pub fn boxes(paper: Paper, cut: Cut) -> List<Area> {
+  // Each is the label's size plus 2 mm all round, and is at least 10 mm from the paper's edges.
+  claim every box in result {
+    if is_turned(paper, cut) {
+      box.right - box.left == cut.height() + 400 and box.bottom - box.top == cut.width() + 400
+    } else {
+      box.right - box.left == cut.width() + 400 and box.bottom - box.top == cut.height() + 400
+    }
+  }
+
+  claim every box in result {
+    1000 <= box.left
+      and box.right <= paper.width - 1000
+      and 1000 <= box.top
+      and box.bottom <= paper.height - 1000
+  }
+
+  // No label is printed over another, and no sheet is empty.
+  claim every later in 0..result.size {
+    every earlier in 0..later {
+      result[earlier].right <= result[later].left or result[earlier].bottom <= result[later].top
+    }
+  }
+
+  claim result.size > 0
+
+  // They're turned only if more then fit.
+  spec upright = most_boxes(paper, cut.width(), cut.height())
+  spec turned = most_boxes(paper, cut.height(), cut.width())
+  claim result.size == max(upright, turned) and is_turned(paper, cut) == (turned > upright)
+
   Grid { columns, rows } = grid_for(paper, cut)
   List.filled_by(columns.count * rows.count, index => {
     (left, top) = (columns.edge(index % columns.count), rows.edge(index / columns.count))
     Area { left, top, right: left + columns.step, bottom: top + rows.step }
   })
+}
+
+// How many labels fit in rows and columns, with their bleed and the paper's margins.
+spec fn most_boxes(paper: Paper, width: Int, height: Int) -> Int {
+  ((paper.width - 2000) / (width + 400)) * ((paper.height - 2000) / (height + 400))
 }
 
 // A tick is a thin rectangle. A ring is a line as thick as a tick, and this is its middle.

@@ -60,11 +60,23 @@ view Measures() {
   match design.format {
     :picture => {}
     :jar => {
-      <MeasureField label="Width" measure={design.jar_width} on.set={studio.change(it => it.jar_width = value)}/>
-      <MeasureField label="Height" measure={design.jar_height} on.set={studio.change(it => it.jar_height = value)}/>
+      <MeasureField
+        label="Width"
+        measure={design.jar_width}
+        on.set={studio.change(it => it.jar_width = value)}
+      />
+      <MeasureField
+        label="Height"
+        measure={design.jar_height}
+        on.set={studio.change(it => it.jar_height = value)}
+      />
     }
     :lid => {
-      <MeasureField label="Diameter" measure={design.lid_diameter} on.set={studio.change(it => it.lid_diameter = value)}/>
+      <MeasureField
+        label="Diameter"
+        measure={design.lid_diameter}
+        on.set={studio.change(it => it.lid_diameter = value)}
+      />
     }
   }
 }

@@ -26,7 +26,11 @@ pub view Printing() {
       "Print it at actual size, and not to fit the page."
     </small>
     <small>
-      if cut is :circle(_) { "Cut just inside each gray ring." } else { "Cut in line with the gray ticks." }
+      if cut is :circle(_) {
+        "Cut just inside each gray ring."
+      } else {
+        "Cut in line with the gray ticks."
+      }
     </small>
   </section>
 }
