@@ -37,11 +37,13 @@ The name is at least 12 points, and the rest at least 8. The weight's figures ar
 
 The page chooses the arrangement, and makes the lettering larger where there's room. The comb gets what's left, which has to be at least 20 mm along its longer side. Both stay 3 mm inside the cut, and clear of each other. If they can't, the page says so, shows the comb without lettering, and saves neither file. The design is kept. The lettering is in your device's fonts, so a link may wrap differently on another device.
 
-**Save picture** gives one label with its bleed, at 600 dots to the inch, which the PNG records. **Save sheet** gives one upright page of A4 or US Letter, at the same resolution, to print at actual size. Each label takes a box of its size plus its bleed. The boxes touch, as many as fit 10 mm from the paper's edges, in a centered block. They're all turned a quarter turn if more then fit. Gray ticks line up with a jar label's edges, and a lid has a gray ring just outside its cut.
+**Save picture** gives one label with its bleed, at 600 dots to the inch, which the PNG records. **Save sheet** gives one upright page of A4 or US Letter, at the same resolution, to print at actual size. Each label takes a box of its size plus its bleed. The boxes touch, as many as fit 10 mm from the paper's edges, in a centered block. They're all turned a quarter turn if more then fit. Gray ticks line up with a jar label's edges, and a lid has a gray ring 0.2 mm outside its cut.
+
+On a label whose comb is small on the screen, the pins, levers and crown are up to a third smaller.
 
 ## The rules that it keeps
 
-The proofs are about `builder.build`, which gives the page its comb, and the functions under and beside it. They hold for calls that return, so that nothing panics is only tested. No proof covers the painting or the controls.
+The proofs are about `builder.build`, which gives the page its comb, the functions under and beside it, and those that lay out a label and a sheet. They hold for calls that return, so that nothing panics is only tested. No proof covers the painting or the controls.
 
 ### Every inner wall belongs to exactly two cells
 
@@ -75,6 +77,21 @@ A corner counts however slight it is, so once in a while a cell that's marked 7 
 - **Proved:** each cell that's given to `fill` is filled exactly once, in that order of contents and in order of its remoteness from the nest. The brood gets its percentage of the cells, rounded down, and so do the brood and the pollen together (`stores.stet`). Cut cells count toward those shares.
 - **Only tested:** that remoteness is distance, give or take a nest that's a little flattened and has ragged bands.
 
+### Every label on a sheet is whole, at its size, inside the margins and clear of the others
+
+- **Proved** of the boxes that the page counts and the PDF fills, for every size and both papers: each is the label's size plus its bleed, is at least 10 mm from the paper's edges, and overlaps no other. There's at least one, and as many as fit in rows and columns, and they're turned only if more then fit (`paper.stet`).
+- **Only tested:** that the block is centered and its boxes touch, that marks line up with each cut and fall inside none, and writing the PDF. Tests read it back, find a label in each box, and compare its picture with the saved PNG. It has been looked at in Chromium's viewer, but not printed.
+
+### A saved label has all its lettering, large enough, and never cut off
+
+- **Checked on every layout.** One that fails isn't used, and if none passes, the page says that it doesn't fit.
+- **Proved** of any layout that passes, given the browser's measures of the lettering: it has every word that it was given, whole and in order, in type of at least the sizes above. Each line and the comb are 3 mm inside the cut, and no line overlaps another or the comb (`layout.stet`, `arranging.stet`). It's also proved that ounces are rounded to the nearest tenth (`weight.stet`).
+- **Only tested:** choosing the words for each format, the measuring and the painting, the comb's 20 mm, that it uses the spare room, and that a label that doesn't fit can't be saved. So is finding a layout: the search tries a few arrangements, so a label that's refused might just have been fitted by hand. Tests measure the margins, the lines and the heights of letters and figures in saved PNGs.
+
+### No format changes the comb, and older designs give the same picture
+
+This is only tested. The totals are read back in each format, and a link from before there were formats opens as a Picture, whose PNG is the same after a visit to Jar.
+
 ### The saved picture is what's showing
 
 This is only tested. Tests decode the PNG, compare 300 of its pixels with the canvas, and read its marks, numerals, meeting lines, lettering and backdrop, for a finished comb and for one that hasn't relaxed. They check how far the lettering reaches, and not what it spells.
@@ -84,10 +101,11 @@ The controls, dragging, the notes in the list of starts, Undo, keeping the desig
 ## The code
 
 - `site/src/rules/` has no vars or views. A `plan` is grown into a `sheet` of cell centers (`growth`), which is plugged and relaxed (`seams`), given walls (`neighbors`, `mesh`), cut to an `outline` (`comb`) and filled (`stores`). `builder` runs the geometry as Wasm.
-- `site/src/paint/` draws on the canvas.
-- `studio`, `playback` and `hive`, in `site/src/`, hold the state, and `site/src/views/` has the controls. `hive` reaches the builder through the port in `bees`, so that a test can make it fail.
+- A label's `wording` is broken into rows and stacked in `blocks`. `arranging` proposes places for those and the comb, `layout` checks them, and `paper` tiles the labels.
+- `site/src/paint/` draws on the canvas, and `site/src/files/` makes the PNG and the PDF.
+- `studio`, `playback`, `hive` and `fitting`, in `site/src/`, hold the state, and `site/src/views/` has the controls. `hive` reaches the builder through the port in `bees`, so that a test can make it fail.
 - `levers.tests` drags the knobs by their edges, with a mouse and a finger, and `rules/handles.tests` draws designs, grips and swings.
 - `losing.tests` draws runs of edits, links, Undo and other tabs' saves, and checks that none loses a saved design.
-- `png.tests` and `marks.tests` read pictures back for the page tests.
+- `png.tests`, `marks.tests` and `ink.tests` read pictures back for the page tests, and `files/reading.tests` reads PDFs.
 
 The page uses Stet's look, icons, toasts, tooltips, shortcuts and extra/undo. It leaves out extra/zoomable, whose drags, double clicks and arrow keys would compete with the pins. It also leaves out extra/data_table, since the starts are a few rows of controls with nothing to sort or filter, and widgets/tabs, since the panels fit beside the picture or scroll under it.
