@@ -15,11 +15,11 @@ canvas {
 
 .cut-line {
   position: absolute;
-  border: 1px dashed #fff8e6;
-  outline: 1px solid rgb(42 20 4 / 0.45);
-  outline-offset: -1px;
+  border: 1px dashed #4a2206;
   pointer-events: none;
 }
+
+.cut-line.on-dark { border-color: #d9c39a; }
 
 canvas:has(+ .cut-line) { border-radius: 0; }
 .round canvas:has(+ .cut-line), .round .cut-line { border-radius: 50%; }

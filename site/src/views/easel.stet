@@ -67,6 +67,7 @@ pub view Easel(shows_pins: Bool) {
     if fitting.shown is not none {
       <div
         class="cut-line"
+        class.on-dark={studio.design.backdrop == :dark}
         style.inset="{100.0 * F64(bleed) / hive.framing.height}% {100.0 * F64(bleed) / hive.framing.width}%"
       ></div>
     }
