@@ -15,7 +15,7 @@ It's written in Stet, whose pages are experimental. It has only been tried in Ch
 - **Click the comb** to add a start, up to eight. Drag its pin to move it, and its lever to tilt it. The crown moves the brood nest. The arrow keys work on all three, Delete removes a pin, and Escape cancels a drag.
 - **Give each start** worker or drone cells, and set those two widths and the minimum.
 - **Watch** the patches grow, relax and fill, or stop at any moment with the slider under the picture.
-- **Mark the odd cells** or trace the meeting lines, add a name, and choose a dark, paper or clear backdrop.
+- **Mark the odd cells** with numerals or in gold, trace the meeting lines, add a name, and choose a dark, paper or clear backdrop.
 - **Choose a format:** Picture, or a Jar or Lid label that has a size in millimeters.
 - **Save picture** downloads what's showing, without the pins, as a PNG. A Picture is 2,400 pixels wide. **Save sheet** downloads a PDF of labels. **Copy link** gives an address that grows the same comb, on the same label.
 
@@ -26,6 +26,12 @@ The browser keeps one design, which is the last that you edited in any tab. Look
 The comb is grown past the outline and then cut to it. A cell that the outline cuts is drawn, but is neither marked nor counted, even if it loses only one corner.
 
 If two starts are too close for both to have a cell, the later one doesn't grow, and the list of starts says so. Any other start whose point is outside the outline still grows, and the list has a note that its patch shows only where it grows in. A point that's right on the outline isn't outside it.
+
+## Marks
+
+The marks have two styles. **Numbered** is the default, and is what every older design and link has: teal for five sides, plum for seven and navy for a rarer shape, each with its numeral. **Gold** has no numerals. Five sides are pale gold and seven are deep amber, each with a fine edge. A rarer shape is still marked, in a third shade, so that it's taken for neither of those nor for a hexagon. The swatches beside the totals follow the style, even while the marks are off.
+
+While the marks are off, the style can't be changed, and is remembered. It's kept, linked and undone like any other choice, and stays through an example, a surprise or a change of format. It changes nothing in the picture but the marks, which appear when the patches meet, under the meeting lines.
 
 ## Labels
 
