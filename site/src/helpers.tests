@@ -1,5 +1,6 @@
 // What the page tests share. Places in the picture are in millimeters from the middle of the comb.
 import test_tabs { BrowserTab, TestColor, TestFile, css, open_blank_tab, wait }
+import ./png { Image }
 import ./rules/design { Design }
 import ./rules/link
 import ./rules/point { Point }
@@ -45,6 +46,11 @@ pub fn color_on_canvas(tab: BrowserTab, scale: F64, at: Point) -> TestColor {
 }
 
 pub fn pixels_per_unit(tab: BrowserTab) -> F64 { tab.bounding_box(css("canvas")).width / 15_200.0 }
+
+// A saved picture's color at a place in the comb's own units.
+pub fn color_in(image: Image, at: Point) -> TestColor {
+  image.pixel((at.x + 7600) * image.width / 15_200, (at.y + 7600) * image.width / 15_200)
+}
 
 // The numbers of cells with five, seven, six and other numbers of sides.
 pub fn census_of(tab: BrowserTab) -> List<Int> {

@@ -48,6 +48,59 @@ pub fn expect_marks(comb: Comb, color_of: fn(Point) -> TestColor) {
   for i, cell in comb.whole { expect mark_on(cell, color_of) == mark_for(counts[i]) }
 }
 
+pub type Gold = pale | amber | treacle
+
+table gold_for(neighbors: Int) -> Gold? {
+  5    => Gold.pale
+  6    => none
+  7    => Gold.amber
+  else => Gold.treacle
+}
+
+pub const gilt = TestColor { r: 255, g: 230, b: 150, a: 255 }
+
+pub fn shade_of(color: TestColor) -> Gold? {
+  match (color.r, color.g, color.b) {
+    (235..=255, 205..=255, 140..=230) => Gold.pale
+    (145..=215, 55..=110, 0..=15) => Gold.amber
+    (60..=130, 20..=65, 0..=20) => Gold.treacle
+    else => none
+  }
+}
+
+// The shade of a cell's gold mark, if it has one. A mark is known by its bright edge, though the
+// comb's rim may hide a side or two. Its middle has to be all of one shade, so it has no numeral.
+pub fn gold_on(cell: Cell, color_of: fn(Point) -> TestColor) -> Gold? {
+  edged = cell.sides.count(
+    side => gilt == color_of(
+      Point(
+        (87 * (side.from.x + side.to.x) + 26 * cell.center.x) / 200,
+        (87 * (side.from.y + side.to.y) + 26 * cell.center.y) / 200,
+      )
+    )
+  )
+
+  if edged == 0 { return none }
+  expect edged >= cell.sides.size - 2
+  shade = shade_of(color_of(cell.center)) else panic("a mark isn't any shade of gold")
+  pitch = cell.site.width / 25
+  for y in -3..=3 {
+    for x in -3..=3 {
+      expect shade_of(color_of(Point(cell.center.x + x * pitch, cell.center.y + y * pitch)))
+        == shade
+    }
+  }
+
+  shade
+}
+
+// Returns the numbers of pale, amber and treacle marks.
+pub fn expect_gold(comb: Comb, color_of: fn(Point) -> TestColor) -> List<Int> {
+  marks = comb.whole.map(cell => gold_on(cell, color_of))
+  expect marks == neighbor_counts(comb).map(count => gold_for(count))
+  Gold.all.map(shade => Int(marks.count(mark => mark == shade)))
+}
+
 // The numeral in a marked cell. It's told by its loops and a stroke or two, so any bold sans-serif
 // typeface will do. The picture has to be some 2,000 pixels wide.
 pub fn numeral_in(cell: Cell, color_of: fn(Point) -> TestColor) -> Int? {

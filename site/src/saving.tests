@@ -1,6 +1,6 @@
 // These open the saved picture and look at what's in it.
-import test_tabs { BrowserTab, TestColor, css }
-import ./helpers { let_it_paint, open_finished, save }
+import test_tabs { BrowserTab, css }
+import ./helpers { color_in, let_it_paint, open_finished, save }
 import ./marks { comb_of, expect_marks, mark_on, neighbor_counts, numeral_in }
 import ./png { Image }
 import ./rules/examples { Example }
@@ -32,11 +32,6 @@ fn save_as_shown(tab: BrowserTab) -> Image {
   }
 
   image
-}
-
-// The picture is 152 mm wide, and the middle of the comb is 76 mm from its left and its top.
-fn color_in(image: Image, at: Point) -> TestColor {
-  image.pixel((at.x + 7600) * image.width / 15_200, (at.y + 7600) * image.width / 15_200)
 }
 
 // How far the dark ink reaches to the left and to the right at some height, in millimeters.

@@ -55,6 +55,24 @@ pub fn paint_store(pen: Pen, store: Store, design: Design, fullness: F64) {
   pen.restore()
 }
 
+// Honey of any color, with a bright edge whose corners are sharp enough to count.
+pub fn paint_gilded(pen: Pen, cell: Cell, color: Color) {
+  enter(pen, cell, 1.0)
+  fill_opening(pen, cell, color, 12.0)
+  paint_floor(pen, cell)
+  paint_gleam(pen)
+  pen.begin_path()
+  for i in 0..=cell.corners.size {
+    (x, y) = corner_at(cell, i)
+    pen.line_to(x, y)
+  }
+
+  pen.line_width = 0.13
+  pen.stroke_style = "#ffe696"
+  pen.stroke()
+  pen.restore()
+}
+
 fn enter(pen: Pen, cell: Cell, size: F64) {
   scale = size * F64(cell.site.width) / 2.0
   pen.save()
@@ -107,6 +125,10 @@ fn paint_honey(pen: Pen, cell: Cell, honey: Honey) {
   light = 4.0 * drift + 9.0 * (cell.center.grain(2) - 0.5)
   fill_opening(pen, cell, Color(honey.hue, 100.0, honey.lightness).lit(light), 13.0)
   paint_floor(pen, cell)
+  paint_gleam(pen)
+}
+
+fn paint_gleam(pen: Pen) {
   stroke_arc(pen, 0.58, 1.12 * pi, 0.26 * pi, 0.09, "rgb(255 250 220 / 0.5)")
 }
 

@@ -47,7 +47,10 @@ pub fn paint(canvas: HTMLCanvasElement, density: F64, scene: Scene) {
   paint_cells(pen, scene)
   paint_lamplight(pen)
   if timeline.have_patches_met(scene.progress) {
-    if scene.design.marks_odd_cells { overlay.mark_odd_cells(pen, scene.comb.whole) }
+    if scene.design.marks_odd_cells {
+      overlay.mark_odd_cells(pen, scene.comb.whole, scene.design.mark_style)
+    }
+
     if scene.design.traces_lines { overlay.trace_meeting_lines(pen, scene.comb.meeting_walls) }
   }
 

@@ -24,6 +24,13 @@ pub table Backdrop | label: Str {
 
 pub Backdrop is Json
 
+pub table MarkStyle | label: Str {
+  numbered          | "Numbered"
+  gold              | "Gold"
+}
+
+pub MarkStyle is Json
+
 pub const longest_line = 60
 pub type Line = Text where it.char_count() <= longest_line
 
@@ -36,6 +43,7 @@ pub data Design {
   nest: Nest = Nest {},
   honey: Honey = :clover,
   marks_odd_cells: Bool = true,
+  mark_style: MarkStyle = :numbered,
   traces_lines: Bool = false,
   backdrop: Backdrop = :dark,
   title: Line = "",

@@ -32,3 +32,10 @@ test "a link with no format is a picture, and one with a measure or weight out o
     expect decode(codec.base64_url("{plan},{field}}")) is none
   }
 }
+
+test "a link with no style for its marks is numbered, and one with an unknown style is refused" {
+  plan = `{"plan":{"starts":[{"at":{"x":0,"y":0}}]}`
+  expect decode(codec.base64_url(plan + "}"))?.mark_style == :numbered
+  expect decode(codec.base64_url(plan + `,"mark_style":"gold"}`))?.mark_style == :gold
+  expect decode(codec.base64_url(plan + `,"mark_style":"silver"}`)) is none
+}
