@@ -7,12 +7,16 @@ import ../rules/polygon
 import ./cells { paint_gilded }
 import ./pen { Color, Pen, add_polygon }
 
-// The page's key uses these too. Hexagons are never marked, so theirs is just the color of honey.
-pub table color_of(shape: Shape) -> Literal {
-  :five  => "#0f7f8c"
-  :six   => "#f2a91f"
-  :seven => "#8e2a6e"
-  :rare  => "#2b3a8f"
+// The page's key uses these. A gold mark glows, so its color here is the one near its middle.
+// Hexagons are never marked, so theirs is just the color of honey.
+pub table color_of(shape: Shape, style: MarkStyle) -> Literal {
+  :six   | _         => "#f2a91f"
+  :five  | :numbered => "#0f7f8c"
+  :seven | :numbered => "#8e2a6e"
+  :rare  | :numbered => "#2b3a8f"
+  :five  | :gold     => "#ffefad"
+  :seven | :gold     => "#b04f00"
+  :rare  | :gold     => "#502306"
 }
 
 const chalk = "#fff8e6"
@@ -40,7 +44,7 @@ pub fn mark_odd_cells(pen: Pen, cells: [Cell], style: MarkStyle) {
 
 // This and `gild` take the cell's shape from the pen's path.
 fn number(pen: Pen, cell: Cell) {
-  pen.fill_style = color_of(census.shape_of(cell))
+  pen.fill_style = color_of(census.shape_of(cell), :numbered)
   pen.fill()
   pen.stroke_style = chalk
   pen.stroke()

@@ -2,6 +2,7 @@ import ../hive
 import ../paint/overlay
 import ../playback
 import ../rules/census { Shape }
+import ../rules/design { MarkStyle }
 import ../rules/timeline
 import ../studio
 import ./controls { Switch }
@@ -28,6 +29,21 @@ pub view OddCells() {
       is_on={studio.design.marks_odd_cells}
       on.flip={studio.change(it => it.marks_odd_cells = value)}
     />
+    <div class="choice">
+      "Style"
+      <div class="segmented" role="group" aria-label="Style of the marks">
+        for style in MarkStyle.all {
+          <button
+            class="small"
+            aria-pressed={studio.design.mark_style == style}
+            disabled={not studio.design.marks_odd_cells}
+            on.click={studio.change(it => it.mark_style = style)}
+          >
+            {style.label}
+          </button>
+        }
+      </div>
+    </div>
     <Switch
       label="Trace the meeting lines"
       is_on={studio.design.traces_lines}
@@ -50,6 +66,6 @@ view Swatch(shape: Shape) {
   })
 
   <svg viewBox="-1.1 -1.1 2.2 2.2" aria-hidden="true">
-    <polygon points={corners.join(" ")} fill={overlay.color_of(shape)}/>
+    <polygon points={corners.join(" ")} fill={overlay.color_of(shape, studio.design.mark_style)}/>
   </svg>
 }

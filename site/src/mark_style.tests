@@ -1,0 +1,144 @@
+// Choosing the style of the marks.
+import codec
+import test_tabs { BrowserTab, TestColor, css, open_tab, wait }
+import ./helpers {
+  census_of, color_on_canvas, copy_link, let_it_paint, open_finished, pixels_per_unit, save, tilts,
+}
+import ./marks { Gold, comb_of, expect_marks, gold_on, navy, plum, shade_of, teal }
+import ./rules/examples { Example }
+
+with test_tabs
+
+fn style_of(tab: BrowserTab) -> Text {
+  [style] = tab.texts(css(`[aria-label="Style of the marks"] [aria-pressed="true"]`))
+    else panic("there isn't just one style")
+  style
+}
+
+fn open_two_halves_in_gold() -> BrowserTab {
+  tab = open_finished()
+  for choice in ["Two halves", "Gold"] { tab.click(choice) }
+  tab
+}
+
+// These are for five, seven, six and other numbers of sides.
+fn swatches_of(tab: BrowserTab) -> List<TestColor> {
+  [1, 2, 3, 4].map(place => {
+    fill = tab.attribute(css(".census > :nth-child({place}) polygon"), "fill")
+      else panic("a swatch has no color")
+    some([r, g, b]) = codec.from_hex(fill[1..]) else panic("that isn't a color")
+    TestColor { r, g, b, a: 255 }
+  })
+}
+
+// The numbers of pale and amber marks on the canvas. It's slow to read, so this skips the hexagons.
+fn gold_shown(tab: BrowserTab, example: Example, round: Size = 10) -> (Int, Int) {
+  let_it_paint()
+  scale = pixels_per_unit(tab)
+  marks = comb_of(example.design(), round).whole
+    .filter(cell => cell.corners.size != 6)
+    .map(cell => gold_on(cell, at => color_on_canvas(tab, scale, at)))
+  (marks.count(mark => mark == :pale), marks.count(mark => mark == :amber))
+}
+
+test "the swatches follow the style, and the totals don't" {
+  set_time_limit(120s)
+  tab = open_finished()
+  tab.click("Two halves")
+  honey = swatches_of(tab)[2]
+  expect style_of(tab) == "Numbered" and swatches_of(tab) == [teal, plum, honey, navy]
+  tab.click("Gold")
+  expect style_of(tab) == "Gold" and census_of(tab) == [5, 6, 360, 0]
+  expect swatches_of(tab).map(color => shade_of(color))
+    == [Gold.pale, Gold.amber, none, Gold.treacle]
+  expect swatches_of(tab)[2] == honey
+}
+
+test "the style stays through an example, and is undone as a step of its own" {
+  set_time_limit(240s)
+  tab = open_two_halves_in_gold()
+  tab.resize(1280, 800, pixel_ratio: 3.0)
+  expect gold_shown(tab, :two_halves) == (5, 6)
+  tab.click("Hanging")
+  expect style_of(tab) == "Gold" and gold_shown(tab, :hanging) == (21, 20)
+  tab.click("Undo")
+  expect style_of(tab) == "Gold" and gold_shown(tab, :two_halves) == (5, 6)
+  tab.click("Undo")
+  expect style_of(tab) == "Numbered" and gold_shown(tab, :two_halves) == (0, 0)
+  scale = pixels_per_unit(tab)
+  expect_marks(comb_of(Example.two_halves.design()), at => color_on_canvas(tab, scale, at))
+  tab.click("Redo")
+  expect style_of(tab) == "Gold" and tilts(tab) == ["-10°", "10°"]
+}
+
+test "it stays through a surprise and each format" {
+  set_time_limit(120s)
+  tab = open_two_halves_in_gold()
+  for choice in ["Surprise", "Jar format", "Lid format", "Picture format"] {
+    tab.click(choice)
+    expect style_of(tab) == "Gold"
+  }
+}
+
+test "while the marks are off, the style can't be changed, doesn't show, and is remembered" {
+  set_time_limit(240s)
+  tab = open_finished()
+  for choice in ["Two halves", "Mark the odd cells"] { tab.click(choice) }
+  unmarked = save(tab)
+  for choice in ["Mark the odd cells", "Gold"] { tab.click(choice) }
+  gold = save(tab)
+  tab.click("Mark the odd cells")
+  expect tab.is_disabled("Numbered") and tab.is_disabled("Gold") and style_of(tab) == "Gold"
+  expect save(tab) == unmarked and gold != unmarked
+
+  tab.reload()
+  tab.click("Mark the odd cells")
+  expect style_of(tab) == "Gold" and tab.is_enabled("Numbered") and save(tab) == gold
+  other = open_tab(copy_link(tab), browser: "another")
+  other.type("Progress", "1000")
+  expect style_of(other) == "Gold" and save(other) == gold
+}
+
+test "gold appears when the patches meet, and a change of style doesn't move the slider" {
+  set_time_limit(240s)
+  tab = open_two_halves_in_gold()
+  tab.resize(1280, 800, pixel_ratio: 3.0)
+  for progress in ["225", "449"] {
+    tab.type("Progress", progress)
+    gold = save(tab)
+    tab.click("Numbered")
+    expect tab.value("Progress") == progress and save(tab) == gold
+    tab.click("Gold")
+    wait(1s)
+    expect tab.value("Progress") == progress and gold_shown(tab, :two_halves, 0) == (0, 0)
+  }
+
+  tab.type("Progress", "450")
+  (pale, amber) = gold_shown(tab, :two_halves, 0)
+  expect [pale, amber] == census_of(tab)[..2] and pale > 0
+}
+
+// This was copied before there were styles. It's Two halves.
+const older_link = "/?comb=eyJwbGFuIjp7InN0YXJ0cyI6W3siYXQiOnsieCI6LTI5MDAsInkiOi0yMjAwfSwidGlsdCI6LTEwLCJzaXplIjoid29ya2VyIn0seyJhdCI6eyJ4IjoyOTAwLCJ5IjotMjIwMH0sInRpbHQiOjEwLCJzaXplIjoid29ya2VyIn1dLCJ3b3JrZXJfd2lkdGgiOjU0MCwiZHJvbmVfd2lkdGgiOjY5MCwic3F1ZWV6ZSI6NzB9LCJvdXRsaW5lIjoiaGVhcnQiLCJuZXN0Ijp7ImF0Ijp7IngiOjAsInkiOjI4MDB9LCJicm9vZCI6NywicG9sbGVuIjo5fSwiaG9uZXkiOiJoZWF0aGVyIiwibWFya3Nfb2RkX2NlbGxzIjp0cnVlLCJ0cmFjZXNfbGluZXMiOmZhbHNlLCJiYWNrZHJvcCI6ImRhcmsiLCJ0aXRsZSI6IiIsInN1YnRpdGxlIjoiIiwiZm9ybWF0IjoicGljdHVyZSIsImphcl93aWR0aCI6OTAsImphcl9oZWlnaHQiOjYwLCJsaWRfZGlhbWV0ZXIiOjYwLCJwcm9kdWNlciI6IiIsImJhdGNoIjoiIiwicGFwZXIiOiJhNCJ9"
+
+test "an older link opens as Numbered, and its picture is the same after a visit to Gold" {
+  set_time_limit(240s)
+  tab = open_finished()
+  tab.click("Two halves")
+  numbered = save(tab)
+  tab.click("Gold")
+  tab.visit(older_link)
+  expect style_of(tab) == "Numbered" and save(tab) == numbered
+  tab.click("Gold")
+  expect save(tab) != numbered
+  tab.click("Numbered")
+  expect save(tab) == numbered
+}
+
+test "a design that was kept before there were styles opens as Numbered" {
+  tab = open_finished()
+  older = codec.from_base64_exact(older_link[7..], codec.base64_url_safe)?.utf8_lossy()
+  tab.store(:local, "design", older)
+  tab.reload()
+  expect style_of(tab) == "Numbered" and tilts(tab) == ["-10°", "10°"]
+}
