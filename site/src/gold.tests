@@ -1,10 +1,15 @@
 // The gold marks, as they're painted.
 import test_tabs { BrowserTab, TestColor }
-import ./helpers { color_in, open_showing, save }
-import ./marks { comb_of, expect_gold, gilt, gold_on }
+import ./helpers { color_in, enter, open_finished, open_showing, save }
+import ./ink { Magnifier, inked_in }
+import ./marks { comb_of, expect_gold, Gold, gilt, gold_on, shade_of }
 import ./png { Image }
+import ./rules/cell { Cell }
+import ./rules/comb { Comb }
 import ./rules/design { Backdrop, Design, Honey }
 import ./rules/examples { Example }
+import ./rules/plan { Plan }
+import ./rules/point { Point, turn }
 import ./rules/stores { Nest, fill }
 
 with test_tabs
@@ -63,4 +68,100 @@ test "they stand out over brood and pollen" {
   image = picture_of(open_showing(design))
   expect expect_gold(comb_of(design), at => color_in(image, at)) == [34, 26, 2]
   expect_marks_stand_out(design, image)
+}
+
+fn is_within(reach: F64, cell: Cell, at: Point) -> Bool {
+  cell.contains(at) or cell.sides.any(side => {
+    length = side.from.distance(side.to)
+    F64(turn(side.from, side.to, at).abs()) / length <= reach
+      and max(at.distance(side.from), at.distance(side.to)) <= length + reach
+  })
+}
+
+// Every dot that differs is in an odd cell or on its wall, which reaches out 0.17 mm and a dot or
+// two.
+fn expect_same_but_for_marks(comb: Comb, gold: Magnifier, other: Image) {
+  expect (gold.image.width, gold.image.height) == (other.width, other.height)
+  odd = comb.whole.filter(cell => cell.corners.size != 6)
+  for y in 0..other.height {
+    for x in 0..other.width {
+      if gold.image.pixel(x, y) == other.pixel(x, y) { continue }
+      at = Point(
+        ((F64(x) + 0.5 - gold.x) / gold.scale).to_int_clamped(),
+        ((F64(y) + 0.5 - gold.y) / gold.scale).to_int_clamped(),
+      )
+      expect odd.any(
+        cell => at.distance(cell.center) < 1000.0 and is_within(17.0 + 2.0 / gold.scale, cell, at)
+      )
+    }
+  }
+}
+
+test "the style changes nothing but the marks, even where cells are squeezed" {
+  set_time_limit(240s)
+  plan = Plan {
+    ..Example.patchwork.design().plan,
+    worker_width: 400,
+    drone_width: 1000,
+    squeeze: 60,
+  }
+
+  design = Design { ..in_gold(:patchwork), plan, title: "Oak" }
+  (progress, round) = each((450, 0), (1000, 10))
+  tab = open_showing(design)
+  tab.type("Progress", "{progress}")
+  gold = Magnifier { image: picture_of(tab), x: 1200.0, y: 1200.0, scale: 2400.0 / 15_200.0 }
+  tab.click("Numbered")
+  expect_same_but_for_marks(comb_of(design, round), gold, picture_of(tab))
+}
+
+test "the meeting lines are traced over the gold" {
+  set_time_limit(240s)
+  design = Design { ..in_gold(:hanging), traces_lines: true }
+  (image, comb) = (picture_of(open_showing(design)), comb_of(design))
+  for cell in comb.whole.filter(cell => cell.corners.size != 6) {
+    expect shade_of(color_in(image, cell.center))
+      == if cell.corners.size == 5 { Gold.pale } else { Gold.amber }
+  }
+
+  walls = comb.meeting_walls.filter(wall => wall.from.is_within(3500))
+  expect walls.size > 20
+  for wall in walls {
+    middle = Point((wall.from.x + wall.to.x) / 2, (wall.from.y + wall.to.y) / 2)
+    expect color_in(image, middle) == TestColor { r: 255, g: 248, b: 230, a: 255 }
+  }
+}
+
+// The comb is found by its outline, on a clear backdrop, and its rim is 1.5 mm wide. On average the
+// ink reaches half a dot past each side.
+fn magnify(image: Image, comb: Comb, on_clear: Image) -> Magnifier {
+  area = inked_in(on_clear).comb
+  (xs, ys) =
+    (comb.outline.map(at => Int(at.x)).sorted(), comb.outline.map(at => Int(at.y)).sorted())
+  scale = F64(area.right - area.left - 1) / F64(xs[xs.size - 1] - xs[0] + 150)
+  Magnifier {
+    image,
+    x: (F64(area.left + area.right) - F64(xs[0] + xs[xs.size - 1]) * scale) / 2.0,
+    y: (F64(area.top + area.bottom) - F64(ys[0] + ys[ys.size - 1]) * scale) / 2.0,
+    scale,
+  }
+}
+
+test "a jar label and a lid are saved in gold, with the comb and lettering where Numbered has them" {
+  set_time_limit(240s)
+  (format, size) = each(("Jar format", (2220, 1512)), ("Lid format", (1512, 1512)))
+  tab = open_finished()
+  for choice in ["Hanging", "Gold", "Jar format"] { tab.click(choice) }
+  tab.paste("Name", "Hollow Oak Honey")
+  enter(tab, "Weight", "340")
+  tab.click(format)
+  image = picture_of(tab)
+  expect (image.width, image.height) == size
+  tab.click("Numbered")
+  numbered = picture_of(tab)
+  tab.click("Clear")
+  comb = comb_of(Example.hanging.design())
+  gold = magnify(image, comb, picture_of(tab))
+  expect expect_gold(comb, at => gold.at(at)) == [21, 20, 0]
+  expect_same_but_for_marks(comb, gold, numbered)
 }

@@ -71,6 +71,18 @@ test "an A4 sheet has 8 of the jar label that's showing" {
   expect_same_label(tab, sheet.body)
 }
 
+test "an A4 sheet has 8 of a label in gold" {
+  set_time_limit(240s)
+  tab = open_finished()
+  for choice in ["Hanging", "Gold", "Jar format"] { tab.click(choice) }
+  tab.paste("Name", "Hollow Oak Honey")
+  enter(tab, "Weight", "340")
+  sheet = save(tab, button: "Save sheet")
+  page = page_of(sheet.body)
+  expect page.labels.size == 8 and page.height.is_near(297.0, 0.01)
+  expect_same_label(tab, sheet.body)
+}
+
 test "a Letter sheet has 12 lids, and a clear backdrop leaves the paper bare" {
   set_time_limit(240s)
   tab = open_showing(Design { ..fully_worded(), format: :lid, backdrop: :clear })

@@ -1,7 +1,7 @@
 // These open a saved jar or lid label, and measure what's in it.
 import test_tabs { BrowserTab, TestFile }
 import ./helpers { enter, lines_on, open_finished, open_showing, save, show }
-import ./ink { Inked, columns_in, height_of, inked_in, millimeters }
+import ./ink { Inked, Magnifier, columns_in, height_of, inked_in, millimeters }
 import ./marks { comb_of, expect_marks }
 import ./png { Image }
 import ./rules/design { Design }
@@ -132,8 +132,8 @@ test "a saved label has the whole comb at an even scale, with the moment and mar
   expect (F64(comb.bottom - comb.top) / scale).is_near(12_980.0, 40.0)
   color_of = Magnifier {
     image,
-    x: (comb.left + comb.right) / 2,
-    y: (comb.top + comb.bottom) / 2,
+    x: F64(comb.left + comb.right) / 2.0,
+    y: F64(comb.top + comb.bottom) / 2.0,
     scale,
   }
 
@@ -141,15 +141,6 @@ test "a saved label has the whole comb at an even scale, with the moment and mar
 
   // The nest has no brood yet.
   expect color_of.at(Point(300, 3300)).r > 230
-}
-
-data Magnifier { image: Image, x: Int, y: Int, scale: F64 }
-
-fn Magnifier.at(self, point: Point) -> test_tabs.TestColor {
-  @image.pixel(
-    @x + (F64(point.x) * @scale).round().to_int_clamped(),
-    @y + (F64(point.y) * @scale).round().to_int_clamped(),
-  )
 }
 
 test "a size that's typed just before Save picture is the size that's saved" {
