@@ -8,7 +8,7 @@ import ./rules/cell { Cell }
 import ./rules/comb { Comb }
 import ./rules/design { Backdrop, Design, Honey }
 import ./rules/examples { Example }
-import ./rules/plan { Plan }
+import ./rules/plan { Plan, Spot, Start }
 import ./rules/point { Point, turn }
 import ./rules/stores { Nest, fill }
 
@@ -97,16 +97,21 @@ fn expect_same_but_for_marks(comb: Comb, gold: Magnifier, other: Image) {
   }
 }
 
+// Until it's relaxed, this has a cell whose wall is nearer its center than its gleam would be.
+const cramped = Plan {
+  starts: [
+    Start { at: Spot(-3755, 3296), tilt: -23, size: :drone },
+    Start { at: Spot(4083, -2149), tilt: 22, size: :drone },
+  ],
+  worker_width: 400,
+  drone_width: 1000,
+  squeeze: 60,
+}
+
 test "the style changes nothing but the marks, even where cells are squeezed" {
   set_time_limit(240s)
-  plan = Plan {
-    ..Example.patchwork.design().plan,
-    worker_width: 400,
-    drone_width: 1000,
-    squeeze: 60,
-  }
-
-  design = Design { ..in_gold(:patchwork), plan, title: "Oak" }
+  plan = each(cramped, Plan { ..cramped, starts: Example.patchwork.design().plan.starts })
+  design = Design { plan, outline: :round, mark_style: :gold, title: "Oak" }
   (progress, round) = each((450, 0), (1000, 10))
   tab = open_showing(design)
   tab.type("Progress", "{progress}")
