@@ -29,7 +29,7 @@ If two starts are too close for both to have a cell, the later one doesn't grow,
 
 ## Marks
 
-The marks have two styles. **Numbered** is the default, and is what every older design and link has: teal for five sides, plum for seven and navy for a rarer shape, each with its numeral. **Gold** has no numerals. Five sides are pale gold and seven are deep amber, each with a fine edge. A rarer shape is still marked, in a third shade, so that it's taken for neither of those nor for a hexagon. The swatches beside the totals follow the style, even while the marks are off.
+The marks have two styles. **Numbered** is the default, and is what every older design and link has: teal for five sides, plum for seven and navy for a rarer shape, each with its numeral. **Gold** has no numerals. Five sides are pale gold and seven are deep amber, each with a fine edge. A rarer shape is still marked, in a brown as dark as treacle, so that it's taken for neither of those nor for a hexagon. The edge is a bright line inside a dark wall. Until the comb is filled, its empty cells are pale too, so it's mostly the wall that shows a five. The swatches beside the totals follow the style, even while the marks are off.
 
 While the marks are off, the style can't be changed, and is remembered. It's kept, linked and undone like any other choice, and stays through an example, a surprise or a change of format. It changes nothing in the picture but the marks, which appear when the patches meet, under the meeting lines.
 
@@ -60,7 +60,7 @@ The proofs are about `builder.build`, which gives the page its comb, the functio
 ### The overlay counts each cell's sides correctly
 
 - **Proved:** a cell's sides are just those of its closed shape, the four totals count cells by their corners, and the cells picked for marking are just those without six. A cell that's counted has all its corners inside the outline (`cell.stet`, `census.stet`, `comb.stet`).
-- **Only tested:** that just the cells that the outline crosses are left uncounted, and the painting. Page tests read the marks and the totals back, and compare them with a count of each cell's neighbors, when the comb is finished, after edits and Undo, and during relaxing. They read the numerals 4, 5, 7, 8 and 9 too.
+- **Only tested:** that just the cells that the outline crosses are left uncounted, and the painting. Page tests read the marks and the totals back, and compare them with a count of each cell's neighbors, when the comb is finished, after edits and Undo, and during relaxing. They read the numerals 4, 5, 7, 8 and 9 too, and each gold mark's shade and edge.
 
 A corner counts however slight it is, so once in a while a cell that's marked 7 looks like a hexagon. Until relaxing ends, a few corners are flat or dented. In a finished comb they nearly always bend by 10° or more, and the slightest that's known bends by 3°. The tests ask for 10° of fixed plans only, including 200 scattered ones, so that slight corners can't become common unnoticed.
 
@@ -98,6 +98,12 @@ A corner counts however slight it is, so once in a while a cell that's marked 7 
 
 This is only tested. The totals are read back in each format, and a link from before there were formats opens as a Picture, whose PNG is the same after a visit to Jar.
 
+### The style changes only the marks, and Numbered gives the same picture as before
+
+This is only tested. Tests compare every dot of a Picture, a jar label and a lid in the two styles, and allow a difference only in an odd cell or on its wall. With the marks off, or before the patches meet, the files are the same. An older link or saved design opens as Numbered, and the link's PNG is the same after a visit to Gold. That Numbered's PNGs are those from before there were styles was checked once by hand, by the checksums of ten designs.
+
+Tests also measure how far each gold mark's color is from the hexagons beside it, on each honey and backdrop and over brood and pollen. Whether it looks right was judged by eye, on a screen.
+
 ### The saved picture is what's showing
 
 This is only tested. Tests decode the PNG, compare 300 of its pixels with the canvas, and read its marks, numerals, meeting lines, lettering and backdrop, for a finished comb and for one that hasn't relaxed. They check how far the lettering reaches, and not what it spells.
@@ -112,6 +118,7 @@ The controls, dragging, the notes in the list of starts, Undo, keeping the desig
 - `studio`, `playback`, `hive` and `fitting`, in `site/src/`, hold the state, and `site/src/views/` has the controls. `hive` reaches the builder through the port in `bees`, so that a test can make it fail.
 - `levers.tests` drags the knobs by their edges, with a mouse and a finger, and `rules/handles.tests` draws designs, grips and swings.
 - `losing.tests` draws runs of edits, links, Undo and other tabs' saves, and checks that none loses a saved design.
+- `gold.tests` checks how the gold marks are painted, and `mark_style.tests` checks choosing the style.
 - `png.tests`, `marks.tests` and `ink.tests` read pictures back for the page tests, and `files/reading.tests` reads PDFs.
 
 The page uses Stet's look, icons, toasts, tooltips, shortcuts and extra/undo. It leaves out extra/zoomable, whose drags, double clicks and arrow keys would compete with the pins. It also leaves out extra/data_table, since the starts are a few rows of controls with nothing to sort or filter, and widgets/tabs, since the panels fit beside the picture or scroll under it.
