@@ -49,17 +49,17 @@ On a label whose comb is small on the screen, the pins, levers and crown are up 
 
 ## The rules that it keeps
 
-The proofs are about `builder.build`, which gives the page its comb, the functions under and beside it, and those that lay out a label and a sheet. They hold for calls that return, so that nothing panics is only tested. No proof covers the painting or the controls.
+The proofs cover working out the comb, counting and filling its cells, and laying out a label and a sheet. Handing your design to those steps is only tested, and so is showing, painting and saving their answers. It's also only tested that they always finish without crashing.
 
 ### Every inner wall belongs to exactly two cells
 
-- **Checked on every build.** If a comb fails, the page shows an empty outline, says why, shows no totals, and won't save a picture. The design is kept, still opens after a reload, and can be edited or undone. No plan is known to fail, so the tests of that use a fake builder.
-- **Proved** of any comb that passes: each wall with an end inside both the outline and the comb's square frame belongs to exactly two of the cells that are drawn. It can't pass by having no cells, or by leaving out one whose center is in the frame, and cutting it loses no cell that has a corner in the outline (`mesh.stet`, `comb.stet`, `builder.stet`).
-- **Only tested:** that the geometry always passes, that the cells cover the outline with no gap or overlap, that every outline fits in the frame, and deciding whether a point is inside an outline.
+- **Checked on every comb.** If one fails, the page shows an empty outline, says why, shows no totals, and won't save a picture. The design is kept, still opens after a reload, and can be edited or undone. No plan is known to fail, so the tests of that use a fake builder.
+- **Proved** of any comb that passes: each wall with an end inside the outline belongs to exactly two of the cells that are drawn. This covers the 130 mm square that the comb is cut from. A comb can't pass by having no cells, or by leaving out one whose center is in that square, and cutting it loses no cell that has a corner in the outline (`mesh.stet`, `comb.stet`, `builder.stet`).
+- **Only tested:** that the geometry always passes, that the cells cover the outline with no gap or overlap, that every outline fits in the square, and deciding whether a point is inside an outline.
 
 ### The overlay counts each cell's sides correctly
 
-- **Proved:** a cell's sides are just those of its closed shape, the four totals count cells by their corners, and the cells picked for marking are just those without six. A cell that's counted has all its corners inside the outline (`cell.stet`, `census.stet`, `comb.stet`).
+- **Proved:** a cell has one side for each corner of its shape. The four totals count cells by their corners, and the cells picked for marking are just those that don't have six. A cell that's counted has all its corners inside the outline (`cell.stet`, `census.stet`, `comb.stet`).
 - **Only tested:** that just the cells that the outline crosses are left uncounted, and the painting. Page tests read the marks and the totals back, and compare them with a count of each cell's neighbors, when the comb is finished, after edits and Undo, and during relaxing. They read the numerals 4, 5, 7, 8 and 9 too, and each gold mark's shade and edge.
 
 A corner counts however slight it is, so once in a while a cell that's marked 7 looks like a hexagon. Until relaxing ends, a few corners are flat or dented. In a finished comb they nearly always bend by 10° or more, and the slightest that's known bends by 3°. The tests ask for 10° of fixed plans only, including 200 scattered ones, so that slight corners can't become common unnoticed.
@@ -80,19 +80,19 @@ A corner counts however slight it is, so once in a while a cell that's marked 7 
 
 ### The comb is filled outward, with brood, then pollen, then honey
 
-- **Proved:** each cell that's given to `fill` is filled exactly once, in that order of contents and in order of its remoteness from the nest. The brood gets its percentage of the cells, rounded down, and so do the brood and the pollen together (`stores.stet`). Cut cells count toward those shares.
-- **Only tested:** that remoteness is distance, give or take a nest that's a little flattened and has ragged bands.
+- **Proved:** each cell gets exactly one content. When the cells are ranked by how far they are from the nest, the brood comes first, then the pollen, and then the honey. The brood gets its percentage of the cells, rounded down, and so do the brood and the pollen together (`stores.stet`). Cut cells count toward those shares.
+- **Only tested:** measuring how far a cell is from the nest, which is a little flattened and has ragged bands. So is the timing: that as you watch, the nearer cells fill first.
 
 ### Every label on a sheet is whole, at its size, inside the margins and clear of the others
 
-- **Proved** of the boxes that the page counts and the PDF fills, for every size and both papers: each is the label's size plus its bleed, is at least 10 mm from the paper's edges, and overlaps no other. There's at least one, and as many as fit in rows and columns, and they're turned only if more then fit (`paper.stet`).
-- **Only tested:** that the block is centered and its boxes touch, that marks line up with each cut and fall inside none, and writing the PDF. Tests read it back, find a label in each box, and compare its picture with the saved PNG. It has been looked at in Chromium's viewer, but not printed.
+- **Proved** of the boxes that the labels go in, for every size and both papers: each is the label's size plus its bleed, is at least 10 mm from the paper's edges, and overlaps no other. There's at least one, and as many as fit in rows and columns, and they're turned only if more then fit (`paper.stet`).
+- **Only tested:** that the block is centered and its boxes touch, that the gray ticks and rings line up with each cut and fall inside none, and writing the PDF. Tests read it back, find a label in each box, and compare its picture with the saved PNG. It has been looked at in Chromium's viewer, but not printed.
 
 ### A saved label has all its lettering, large enough, and never cut off
 
 - **Checked on every layout.** One that fails isn't used, and if none passes, the page says that it doesn't fit.
-- **Proved** of any layout that passes, given the browser's measures of the lettering: it has every word that it was given, whole and in order, in type of at least the sizes above. Each line and the comb are 3 mm inside the cut, and no line overlaps another or the comb (`layout.stet`, `arranging.stet`). It's also proved that ounces are rounded to the nearest tenth (`weight.stet`).
-- **Only tested:** choosing the words for each format, the measuring and the painting, the comb's 20 mm, that it uses the spare room, and that a label that doesn't fit can't be saved. So is finding a layout: the search tries a few arrangements, so a label that's refused might just have been fitted by hand. Tests measure the margins, the lines and the heights of letters and figures in saved PNGs.
+- **Proved** of any layout that passes: it has every word that it was given, whole and in order, in type of at least the sizes above. The comb and the space that's set aside for each line are at least 3 mm inside the cut, and none of them overlaps another (`layout.stet`, `arranging.stet`). It's also proved that ounces are rounded to the nearest tenth (`weight.stet`).
+- **Only tested:** that each line's letters stay within its space, and that the weight's figures are as tall as they were measured to be. So are choosing the words for each format, writing out the weight, the comb's 20 mm, that it uses the spare room, and that a label that doesn't fit can't be saved. So is finding a layout: the search tries a few arrangements, so a label that's refused might just have been fitted by hand. Tests measure the margins, the lines and the heights of letters and figures in saved PNGs.
 
 ### No format changes the comb, and older designs give the same picture
 
