@@ -31,3 +31,36 @@ I drove the released page in Chromium, with a mouse at 1440 by 900 and a finger 
 - **Labels:** 150 random ones, of which the 131 that fitted kept their 3 mm margins on the canvas. Names with tabs, odd spaces, accents, emoji and Hebrew, and the most words that the fields take. Refused measures, and saving straight from a field, both when the label then fits and when it doesn't.
 - **Sheets:** turned and upright, on both papers, and the largest, which took 2 seconds. Each PDF drew the label as often as it should. I didn't view or print one.
 - **Keeping a design:** two tabs, replacing a design and getting it back, and Ctrl+Z from a button, a slider and a switch.
+
+## 2027-01-08, a second look, at 6e87bd1
+
+I drove the released page in Chromium, mostly where the review above didn't go. I found one new, small bug, and another way into its bug 2. No code has changed since that review, so its two bugs are still open.
+
+### Bugs, worst first
+
+**3. Dragging the crown moves a pin instead, if the pin is close by.**
+
+- **Input:** on a fresh page at 390 by 800, choose Island. Put a finger on the very middle of the crown, which is in plain sight 6 pixels below the edge of pin 1, and drag it 40 pixels to the right.
+- **Right answer:** the brood nest moves, and the walls and the totals stay as they were. README says that the crown moves the brood nest, and the finger was on the crown and not on the pin.
+- **What it did:** the crown stayed put. Pin 1 went from (0, -4) mm to (17.8, -4), and a different comb grew and was saved. The totals went from 19, 19, 480 and 0 to 22, 22, 478 and 0. Undo brings the comb back.
+- **Also seen:** with a finger at 375 by 667, and on a jar label and a lid at 390 by 800. With a mouse too, on Island with a name and small print: as a Picture at 1280 by 600, and as a lid at 1366 by 650. The crown moved as it should at 412 by 915.
+
+**More on bug 2: it needs no typing.**
+
+- **Input:** choose Two halves, so that it's saved, and open a link to another design. Drag the Brood slider away and back to where it began, and let go, which leaves Two halves saved. Wait for the warning to go. Now drag the same slider to another value.
+- **Right answer:** the warning shows again, as in bug 2.
+- **What it did:** the link's design was saved over Two halves, with no warning.
+
+### For the owner to decide
+
+- **Should a name in Arabic or Hebrew be set from right to left as a whole?** Its words are, but a mark at its end goes on the wrong side. The name "عسل السدر الجبلي!" is saved with the "!" at the right, before the first word.
+
+### Tried, and nothing wrong
+
+- **The proved rules, in the released page:** 250 random links, each finished and at a moment of relaxing. I recorded the shapes that were painted, and checked the walls, the distances between centers, the numerals and the totals with code of my own. The only differences were in 8 designs that have a corner exactly on the outline, where the page counts one cell fewer. The rim hides such a corner, so I don't call that a bug.
+- **Older versions:** I built the first version, the one before labels and the one before Gold, and made two designs in each. As a saved design and as a link, each gives the same PNG today, byte for byte.
+- **Sheets:** I looked at four in Chromium's PDF viewer: upright, turned, clear on US Letter, and lids. The counts, ticks and rings look right, and nothing is mirrored. I didn't print one.
+- **Fitting:** six wordings, at every diameter from 40 to 90 mm and along four runs of jar sizes from 40 to 150. A label that fitted never stopped fitting as it grew.
+- **Keeping a design:** Back and Forward between one's own design and an edited link, links with extra or broken parts, and storage that's full or blocked, where the page says that it couldn't save.
+- **Input:** Ctrl+Z after the control in focus is removed or disabled, Escape after resting on a knob, two fingers on two pins, Japanese composed past the name's limit, odd ways to write a weight, and typing while the comb grows.
+- **Pictures and windows:** a Picture's lettering with 60 wide letters, stacked accents and emoji, and five formats and sizes in six windows from 320 by 568 up, where nothing spilled sideways.
