@@ -91,6 +91,12 @@ pub fn enter(tab: BrowserTab, field: Str, number: Str) {
   tab.press("enter")
 }
 
+// How many times the page is saying that a saved design has been replaced.
+pub fn warnings(tab: BrowserTab) -> Int {
+  warning = "This replaces the comb that you had saved. Undo leads back to it, until you leave."
+  tab.texts(css(".toast")).count(text => text.starts_with(warning))
+}
+
 pub fn copy_link(tab: BrowserTab) -> Text {
   tab.click("Copy link")
   address = tab.copied() else panic("nothing was copied")
