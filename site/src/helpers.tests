@@ -67,6 +67,12 @@ pub fn press_at(tab: BrowserTab, x: F64, y: F64) {
   tab.pointer_down()
 }
 
+// The slider goes up to 60%, and its thumb is 16 pixels wide.
+pub fn point_at_brood(tab: BrowserTab, percent: F64) {
+  box = tab.bounding_box("Brood")
+  tab.point_at("Brood", 8.0 + (box.width - 16.0) * percent / 60.0, box.height / 2.0)
+}
+
 // Where a pin is, to the nearest millimeter.
 pub fn place_of(tab: BrowserTab, pin: Str) -> (F64, F64) {
   (box, picture) = (tab.bounding_box(pin), tab.bounding_box(css("canvas")))

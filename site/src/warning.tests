@@ -1,6 +1,6 @@
 // The warning that an edit has replaced a saved design that wasn't showing.
 import test_tabs { BrowserTab, wait }
-import ./helpers { copy_link, open_finished, open_showing, tilts, warnings }
+import ./helpers { copy_link, open_finished, open_showing, point_at_brood, tilts, warnings }
 import ./rules/examples { Example }
 
 with test_tabs
@@ -18,11 +18,6 @@ fn outwait_warning(tab: BrowserTab) {
   expect warnings(tab) == 1
   wait(6s)
   expect warnings(tab) == 0
-}
-
-fn point_at_brood(tab: BrowserTab, percent: F64) {
-  box = tab.bounding_box("Brood")
-  tab.point_at("Brood", 8.0 + (box.width - 16.0) * percent / 60.0, box.height / 2.0)
 }
 
 fn drag_brood(tab: BrowserTab, stops: [F64]) {
