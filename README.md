@@ -21,7 +21,7 @@ It's written in Stet, whose pages are experimental. It has only been tried in Ch
 
 Taking hold of a pin, a lever or the crown never moves it, wherever you take it. A lever turns by as much as the pointer has swung around its pin since then, the shorter way round, to the nearest degree, and stops at -30° and 30°. A drag that ends at the tilt or the place where it began is no edit.
 
-The browser keeps one design, which is the last that you edited in any tab. Looking at a link doesn't replace it, and nor does Undo or Redo in a tab that's out of date. An edit in either does, and the page says so. Taking that edit back saves your own design again, and one more Undo shows it. Undo goes back 1,000 steps, and lasts until you leave the page. A link is the way to keep another design, so **copy the link to yours before you edit someone else's.**
+The browser keeps one design, which is the last that you edited in any tab. Looking at a link doesn't replace it, and nor does Undo or Redo in a tab that's out of date. An edit in either does, and the page says so each time, as it does if you redo that edit. It adds no second warning while one is showing. Taking that edit back saves your own design again, and one more Undo shows it. Undo goes back 1,000 steps, and lasts until you leave the page. A link is the way to keep another design, so **copy the link to yours before you edit someone else's.**
 
 The comb is grown past the outline and then cut to it. A cell that the outline cuts is drawn, but is neither marked nor counted, even if it loses only one corner.
 
@@ -108,7 +108,7 @@ Tests also measure how far each gold mark's color is from the hexagons beside it
 
 This is only tested. Tests decode the PNG, compare 300 of its pixels with the canvas, and read its marks, numerals, meeting lines, lettering and backdrop, for a finished comb and for one that hasn't relaxed. They check how far the lettering reaches, and not what it spells.
 
-The controls, dragging, the notes in the list of starts, Undo, keeping the design and links are only tested too.
+The controls, dragging, the notes in the list of starts, Undo, keeping the design, the warning that it's been replaced, and links are only tested too.
 
 ## The code
 
@@ -117,7 +117,7 @@ The controls, dragging, the notes in the list of starts, Undo, keeping the desig
 - `site/src/paint/` draws on the canvas, and `site/src/files/` makes the PNG and the PDF.
 - `studio`, `playback`, `hive` and `fitting`, in `site/src/`, hold the state, and `site/src/views/` has the controls. `hive` reaches the builder through the port in `bees`, so that a test can make it fail.
 - `levers.tests` drags the knobs by their edges, with a mouse and a finger, and `rules/handles.tests` draws designs, grips and swings.
-- `losing.tests` draws runs of edits, links, Undo and other tabs' saves, and checks that none loses a saved design.
+- `losing.tests` draws runs of edits, links, Undo and other tabs' saves, and checks that none loses a saved design, or replaces one that isn't showing without one warning.
 - `gold.tests` checks how the gold marks are painted, and `mark_style.tests` checks choosing the style.
 - `png.tests`, `marks.tests` and `ink.tests` read pictures back for the page tests, and `files/reading.tests` reads PDFs.
 

@@ -9,8 +9,9 @@ import ./rules/examples { Example }
 import ./rules/link
 
 // What this tab shows, and what the browser has saved as far as this tab knows. They differ when a
-// link is opened or another tab has saved. Taking back an edit puts both of them back.
-data Step { shown: Design, saved: Design }
+// link is opened or another tab has saved. Taking back an edit puts both of them back. If nobody
+// had saved anything, `saved` is only a stand-in.
+data Step { shown: Design, saved: Design, is_stand_in: Bool = false }
 
 fn step_of(design: Design) -> Step { Step { shown: design, saved: design } }
 
@@ -48,29 +49,39 @@ task welcome_link {
   }
 }
 
-// This is the only place that saves, and it never replaces a design that this tab doesn't know of.
+// This is the only place that saves. It never replaces a design that this tab doesn't know of, and
+// it warns if it replaces one that wasn't showing, or that a gesture only passed through.
 fn go_to(step: Step) {
-  known = @now.saved
+  (known, start) = (@now.saved, @before_gesture else @now)
   @now = step
   if step.saved == known { return }
-  @slot.change(it => if it == known { it = step.saved })
+  is_replaced = @slot.change(it => {
+    if it != known { return false }
+    it = step.saved
+    true
+  })
+
+  if is_replaced and known == start.saved and known != start.shown and not start.is_stand_in {
+    warn_of_replacing()
+  }
+}
+
+fn warn_of_replacing() {
+  warning = "This replaces the comb that you had saved. Undo leads back to it, until you leave."
+  if Window.find(".toast", "").any(((text, _)) => text.contains(warning)) { return }
+  toasts.show(warning, kind: :warning)
 }
 
 // An edit is about to replace the saved design. If another tab saved it, Undo gets a step to it.
 fn catch_up() {
   @slot.read_again()
-  if @slot.value == @now.saved { return }
-  finish_gesture()
-  @history.record(step_of(@slot.value))
-  @now.saved = @slot.value
-}
+  if @slot.value != @now.saved {
+    finish_gesture()
+    @history.record(step_of(@slot.value))
+    @now = Step { shown: @design, saved: @slot.value }
+  }
 
-fn warn_if_replacing() {
-  if @slot.found is none or @now.saved == @now.shown { return }
-  toasts.show(
-    "This replaces the comb that you had saved. Undo leads back to it, until you leave.",
-    kind: :warning,
-  )
+  if @slot.found is none { @now.is_stand_in = true }
 }
 
 // Makes a change that's a step by itself.
@@ -86,7 +97,6 @@ pub fn adjust(make_change: fn(edit Design)) {
   make_change(edit next)
   if next == @design { return }
   catch_up()
-  if @before_gesture is none { warn_if_replacing() }
   before = @before_gesture else @now
   @before_gesture = before
 

@@ -62,6 +62,16 @@ test "the warning comes again when Redo makes the edit again" {
   expect warnings(tab) == 1
 }
 
+test "a gesture that passes through the saved design still warns as it replaces it" {
+  set_time_limit(120s)
+  tab = open_finished()
+  link = copy_link(tab)
+  tab.type("Name", "O")
+  tab.visit(link)
+  tab.type("Name", "Oak")
+  expect warnings(tab) == 1
+}
+
 test "there's no second copy of the warning, but one that was dismissed comes again" {
   set_time_limit(120s)
   tab = open_over_own()
