@@ -1,5 +1,6 @@
-// Dragging with a mouse and with a finger. Places here are in pixels from the picture's top left.
-import test_tabs { BrowserTab, css, open_blank_tab }
+// Dragging with a mouse and with a finger.
+import test_tabs { BrowserTab, css }
+import ./hand { Hand, Pixel, Pointer }
 import ./helpers { census_of, let_it_paint, show, tilts }
 import ./rules/design { Design }
 import ./rules/helpers as samples { fully_worded }
@@ -7,71 +8,10 @@ import ./rules/plan { Plan, Spot, Start }
 
 with test_tabs
 
-type Pointer = mouse | finger
-data Pixel { x: F64, y: F64 }
-
-// A page that shows Three ways, on a laptop or on a phone.
-data Hand { tab: BrowserTab, pointer: Pointer }
-
-fn Hand.new(pointer: Pointer) -> Hand {
-  tab = open_blank_tab()
-  tab.set_reduced_motion(true)
-  if pointer == :finger { tab.add_touch_screen() }
-  tab.visit("/")
-  match pointer {
-    :mouse => tab.resize(1440, 900)
-    :finger => tab.resize(390, 800)
-  }
-
-  let_it_paint()
-  Hand { tab, pointer }
-}
-
-fn Hand.press(self, at: Pixel) {
-  match @pointer {
-    :mouse => {
-      @move_to(at)
-      @tab.pointer_down()
-    }
-    :finger => @tab.finger_down(css(".easel"), at.x, at.y)
-  }
-}
-
-fn Hand.move_to(self, at: Pixel) {
-  match @pointer {
-    :mouse => @tab.point_at(css(".easel"), at.x, at.y)
-    :finger => @tab.finger_move(css(".easel"), at.x, at.y)
-  }
-}
-
-fn Hand.let_go(self) {
-  match @pointer {
-    :mouse => @tab.pointer_up()
-    :finger => @tab.finger_up()
-  }
-}
-
-fn Hand.middle_of(self, knob: Str) -> Pixel {
-  (box, picture) = (@tab.bounding_box(knob), @tab.bounding_box(css(".easel")))
-  Pixel { x: box.x + box.width / 2.0 - picture.x, y: box.y + box.height / 2.0 - picture.y }
-}
-
-fn Pixel.plus(self, right: F64, down: F64) -> Pixel { Pixel { x: @x + right, y: @y + down } }
-
-fn Pixel.is_near(self, other: Pixel) -> Bool { (@x - other.x).hypot(@y - other.y) < 1.5 }
-
-// Where it is after swinging clockwise around a pin, and going `outward` pixels away from it.
-fn Pixel.swung(self, pin: Pixel, degrees: F64, outward: F64 = 0.0) -> Pixel {
-  (right, down) = (@x - pin.x, @y - pin.y)
-  angle = down.atan2(right) + degrees.to_radians()
-  radius = right.hypot(down) + outward
-  pin.plus(radius * angle.cos(), radius * angle.sin())
-}
-
 // Presses to the `right` of the middle of start 2's lever. Returns that place, and the pin's.
-fn Hand.take_lever(self, right: F64) -> (Pixel, Pixel) {
-  (from, pin) = (@middle_of("Lever of start 2").plus(right, 0.0), @middle_of("Start 2"))
-  @press(from)
+fn take_lever(hand: Hand, right: F64) -> (Pixel, Pixel) {
+  (from, pin) = (hand.middle_of("Lever of start 2").plus(right, 0.0), hand.middle_of("Start 2"))
+  hand.press(from)
   (from, pin)
 }
 
@@ -82,7 +22,7 @@ fn expect_three_ways(tab: BrowserTab) {
 
 test "a lever that's taken by its edge and nudged by a pixel turns by a degree at most" {
   hand = Hand(each(Pointer.mouse, Pointer.finger))
-  (from, _) = hand.take_lever(each(12.0, -12.0))
+  (from, _) = take_lever(hand, each(12.0, -12.0))
   hand.move_to(from.plus(0.0, -1.0))
   hand.let_go()
   expect tilts(hand.tab) is ["-14°", "7°" | "8°" | "9°", "26°"]
@@ -90,7 +30,7 @@ test "a lever that's taken by its edge and nudged by a pixel turns by a degree a
 
 test "pulling a lever straight away from its pin is no edit" {
   hand = Hand(each(Pointer.mouse, Pointer.finger))
-  (from, pin) = hand.take_lever(12.0)
+  (from, pin) = take_lever(hand, 12.0)
   hand.move_to(from.swung(pin, 0.0, outward: 40.0))
   hand.let_go()
   expect_three_ways(hand.tab)
@@ -98,7 +38,7 @@ test "pulling a lever straight away from its pin is no edit" {
 
 test "a lever turns as far as the pointer swings, stops at 30 degrees, and goes back in one step" {
   hand = Hand(each(Pointer.mouse, Pointer.finger))
-  (from, pin) = hand.take_lever(12.0)
+  (from, pin) = take_lever(hand, 12.0)
   for (swing, tilt) in [(10.0, "18°"), (40.0, "30°"), (-15.0, "-7°")] {
     hand.move_to(from.swung(pin, swing))
     expect tilts(hand.tab) == ["-14°", tilt, "26°"]
@@ -112,7 +52,7 @@ test "a lever turns as far as the pointer swings, stops at 30 degrees, and goes 
 
 test "Escape puts a swung lever back, and it stays there" {
   hand = Hand(each(Pointer.mouse, Pointer.finger))
-  (from, pin) = hand.take_lever(-12.0)
+  (from, pin) = take_lever(hand, -12.0)
   hand.move_to(from.swung(pin, 10.0))
   expect tilts(hand.tab)[1] == "18°"
   hand.tab.press("escape")
@@ -148,7 +88,7 @@ test "no handle moves for being taken, by whichever side, or for a drag that com
 
 test "a finger that nudges a lever by its edge doesn't add a start" {
   hand = Hand(:finger)
-  (from, pin) = hand.take_lever(12.0)
+  (from, pin) = take_lever(hand, 12.0)
   hand.move_to(from.swung(pin, -12.0))
   hand.let_go()
   expect tilts(hand.tab) == ["-14°", "-4°", "26°"]
@@ -180,7 +120,7 @@ test "a lever is true to the pointer's swing however far the pointer is from the
   hand = Hand(:mouse)
   hand.tab.resize(700, 1800)
   let_it_paint()
-  (from, pin) = hand.take_lever(-12.0)
+  (from, pin) = take_lever(hand, -12.0)
   hand.move_to(from.swung(pin, -10.0, outward: 700.0))
   expect tilts(hand.tab) == ["-14°", "-2°", "26°"]
 }
@@ -199,7 +139,7 @@ test "on a label, a pin or the crown stays under the pointer, and a lever turns 
     expect_three_ways(hand.tab)
   }
 
-  (from, pin) = hand.take_lever(0.0)
+  (from, pin) = take_lever(hand, 0.0)
   hand.move_to(from.swung(pin, 10.0))
   hand.let_go()
   expect tilts(hand.tab) == ["-14°", "18°", "26°"]
@@ -208,9 +148,9 @@ test "on a label, a pin or the crown stays under the pointer, and a lever turns 
 test "a click on a label's comb adds a start there, and one on its lettering adds none" {
   hand = Hand(:mouse)
   show(hand.tab, fully_worded())
-  label = hand.tab.bounding_box(css(".easel"))
+  (label, middle) = (hand.tab.bounding_box(css(".easel")), hand.middle_of(css(".easel")))
   for (across, down) in [(0.72, 0.25), (0.72, 0.6), (0.5, 0.82)] {
-    hand.press(Pixel { x: across * label.width, y: down * label.height })
+    hand.press(middle.plus((across - 0.5) * label.width, (down - 0.5) * label.height))
     hand.let_go()
   }
 
@@ -233,7 +173,8 @@ test "a start that's off the edge of a label can still be dragged, and nothing s
 
   expect not hand.tab.overflows_horizontally(css("html"))
   middle = hand.middle_of("Start 2")
-  expect middle.y > hand.tab.bounding_box(css(".easel")).height
+  expect middle.y - hand.middle_of(css(".easel")).y
+    > hand.tab.bounding_box(css(".easel")).height / 2.0
   hand.press(middle)
   hand.move_to(middle.plus(30.0, -30.0))
   hand.let_go()
