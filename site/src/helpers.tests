@@ -1,4 +1,5 @@
 // What the page tests share. Places in the picture are in millimeters from the middle of the comb.
+import json
 import test_tabs { BrowserTab, TestColor, TestFile, css, open_blank_tab, wait }
 import ./png { Image }
 import ./rules/design { Design }
@@ -95,6 +96,10 @@ pub fn lines_on(tab: BrowserTab) -> List<Text> {
 pub fn enter(tab: BrowserTab, field: Str, number: Str) {
   tab.type(field, number)
   tab.press("enter")
+}
+
+pub fn saved_design(tab: BrowserTab) -> Design {
+  json.decode<Design>(tab.stored(:local, "design") else panic("nothing is saved"))
 }
 
 // How many times the page is saying that a saved design has been replaced.

@@ -4,7 +4,7 @@ import json
 import random
 import test_tabs { BrowserTab, wait }
 import ./bees { Bees }
-import ./helpers { open_finished, point_at, point_at_brood, press_at, warnings }
+import ./helpers { open_finished, point_at, point_at_brood, press_at, saved_design, warnings }
 import ./rules/builder { Built }
 import ./rules/design { Design, Line }
 import ./rules/examples { Example }
@@ -24,10 +24,6 @@ with test_tabs, Bees = IdleBees {}
 type Move = rename | cancel_drag | undo | redo | save_elsewhere | open_link
 
 fn named(title: Line) -> Design { Design { ..Example.three_ways.design(), title } }
-
-fn saved_design(tab: BrowserTab) -> Design {
-  json.decode<Design>(tab.stored(:local, "design") else panic("nothing is saved"))
-}
 
 fn saved_name(tab: BrowserTab) -> Text { saved_design(tab).title }
 
