@@ -53,7 +53,9 @@ view Page() {
       <Toolbar/>
     </header>
     <div class="stage">
-      <div class="picture-space"><Easel shows_pins={@shows_pins}/></div>
+      <div class="picture-space" role="presentation" on.click={pins.click(event)}>
+        <Easel shows_pins={@shows_pins}/>
+      </div>
       <Player shows_pins={edit @shows_pins}/>
     </div>
     <div class="panel building">

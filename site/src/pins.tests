@@ -24,6 +24,17 @@ test "a click on the comb starts a patch there, and one beside the comb doesn't"
   expect tilts(tab).size == 4
 }
 
+test "a press that slides off the comb adds no start, and nor does a click with the pins hidden" {
+  tab = open_finished()
+  press_at(tab, -40.0, 22.0)
+  point_at(tab, -60.0, -60.0)
+  tab.pointer_up()
+  expect tilts(tab).size == 3
+  tab.press_in("Pins", "space")
+  click_at(tab, -40.0, 22.0)
+  expect tilts(tab).size == 3 and not tab.is_visible("Start 1")
+}
+
 test "a ninth start is refused, with the reason" {
   tab = open_finished()
   for _ in 0..5 { tab.click("Add a start") }

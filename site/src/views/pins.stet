@@ -1,5 +1,6 @@
 // The pins lie over the canvas as buttons, so they work by keyboard and are never in a saved
 // picture.
+import browser
 import icons { Icon }
 import page
 import widgets/toasts
@@ -11,33 +12,67 @@ import ../rules/point { Point, units_per_mm }
 import ../rules/starts
 import ../studio
 
-data Grip { pointer: Int, handle: Handle, from: Place, original: Design }
+// Where the middle of the comb is in the window, and how many of the comb's units a pixel covers.
+data Sight { x: F64, y: F64, pixel: F64 }
 
-var grip: Grip? = none
-
-// The place in the comb that a pointer is over.
-fn place_of(event: PointerEvent) -> Place {
+fn Sight.now() -> Sight {
   box = page.rect("#picture") else panic("there's no picture")
   framing = hive.framing
   pixel = framing.width / box.width
-  Place.nearest(
-    ((event.client_x - box.x) * pixel - framing.x) / framing.scale,
-    ((event.client_y - box.y) * pixel - framing.y) / framing.scale,
-  )
+  Sight { x: box.x + framing.x / pixel, y: box.y + framing.y / pixel, pixel: pixel / framing.scale }
 }
+
+fn Sight.place_at(self, x: F64, y: F64) -> Place {
+  Place.nearest((x - @x) * @pixel, (y - @y) * @pixel)
+}
+
+// Where a pointer came down in the window, and how the comb lay there at that moment.
+data Press { pointer: Int, x: F64, y: F64, sight: Sight }
+
+var latest_press: Press? = none
+
+// A finger's short drag ends with a click where it began, which its knob may have left by then.
+var was_comb_pressed = false
+
+// A press takes any number that was being typed, which can rearrange the label even before an
+// element's handler runs. A listener that's added as the page starts comes ahead of that, though
+// one from `on.mount` doesn't.
+task watch_presses {
+  window.on_pointerdown(event => note_press(event), capture: true)
+  await until false
+}
+
+fn note_press(event: browser.PointerEvent) {
+  @latest_press = Press {
+    pointer: event.pointer_id,
+    x: event.client_x,
+    y: event.client_y,
+    sight: Sight.now(),
+  }
+
+  @was_comb_pressed = false
+}
+
+data Grip { press: Press, handle: Handle, original: Design }
+
+var grip: Grip? = none
 
 // A second finger takes over from the first.
 fn grab(handle: Handle, event: PointerEvent) {
   if event.button != 0 { return }
+  press = @latest_press else return
   studio.finish_gesture()
-  @grip = Grip { pointer: event.id, handle, from: place_of(event), original: studio.design }
+  @grip = Grip { press, handle, original: studio.design }
 }
 
 fn follow(event: PointerEvent) {
-  held = @grip else return
-  if held.pointer != event.id { return }
-  to = place_of(event)
-  studio.adjust(it => handles.drag(edit it, held.original, held.handle, held.from, to))
+  Grip { press, handle, original } = @grip else return
+  if press.pointer != event.id { return }
+
+  // A lever swings around where its pin was. The others keep pace with the pointer on the screen.
+  sight = if handle is :lever(_) { press.sight } else { Sight.now() }
+  (from, to) = (sight.place_at(press.x, press.y), sight.place_at(event.client_x, event.client_y))
+  studio.adjust(it => handles.drag(edit it, original, handle, from, to))
 }
 
 pub fn let_go() {
@@ -66,8 +101,15 @@ fn press_key(handle: Handle, event: KeyEvent) {
   }
 }
 
-fn add_start(at: Place) {
-  if not hive.comb.contains(Point.nearest(F64(at.x), F64(at.y))) { return }
+fn is_on_comb(at: Place) -> Bool { hive.comb.contains(Point.nearest(F64(at.x), F64(at.y))) }
+
+// Adds a start where the comb was pressed, unless the pointer has slid off it. The label may have
+// shrunk away from the pointer by now, so this is for clicks anywhere in the picture's space.
+pub fn click(event: PointerEvent) {
+  press = @latest_press else return
+  at = press.sight.place_at(press.x, press.y)
+  released_at = press.sight.place_at(event.client_x, event.client_y)
+  if not @was_comb_pressed or not is_on_comb(at) or not is_on_comb(released_at) { return }
   if studio.design.plan.starts.size == most_starts {
     toasts.show("A comb can have {most_starts} starts. Remove one to add another.")
   }
@@ -76,9 +118,6 @@ fn add_start(at: Place) {
 }
 
 pub view Pins() {
-  // A finger's short drag ends with a click where it began, which its knob may have left by then.
-  var was_comb_pressed = false
-
   // Undo or Delete can take a pin away in the middle of a drag, which then never hears of its end.
   task end_orphaned_drag {
     restart on studio.design.plan.starts.size
@@ -93,7 +132,6 @@ pub view Pins() {
     style.--comb-millimeter="{offset(0.0, units_per_mm)}cqw"
     role="presentation"
     on.pointerdown={@was_comb_pressed = event.target_is_self}
-    on.click={if event.target_is_self and @was_comb_pressed { add_start(place_of(event)) }}
   >
     <Placed at={studio.design.nest.at}>
       <Knob
@@ -143,8 +181,8 @@ view Knob(handle: Handle, children: view(), ...button) {
     ...
     on.pointerdown={grab(handle, event)}
     on.pointermove={follow(event)}
-    on.pointerup={if @grip?.pointer == event.id { let_go() }}
-    on.pointercancel={if @grip?.pointer == event.id { cancel_drag() }}
+    on.pointerup={if @grip?.press.pointer == event.id { let_go() }}
+    on.pointercancel={if @grip?.press.pointer == event.id { cancel_drag() }}
     on.keydown={press_key(handle, event)}
     on.keyup={if @grip is none { studio.finish_gesture() }}
   >
