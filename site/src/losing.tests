@@ -4,20 +4,10 @@ import json
 import random
 import test_tabs { BrowserTab, wait }
 import ./bees { Bees }
-import ./helpers { open_finished, point_at, point_at_brood, press_at, saved_design, warnings }
-import ./rules/builder { Built }
+import ./helpers { IdleBees, open_finished, point_at, point_at_brood, press_at, saved_design, warnings }
 import ./rules/design { Design, Line }
 import ./rules/examples { Example }
 import ./rules/link
-import ./rules/outline { Outline }
-import ./rules/plan { Plan }
-
-// With no cells to paint, each step is quick.
-data IdleBees {}
-
-IdleBees is Bees {
-  fn build(self, _plan: Plan, _outline: Outline, _round: Size) -> Built? { none }
-}
 
 with test_tabs, Bees = IdleBees {}
 
