@@ -19,6 +19,8 @@ It's written in Stet, whose pages are experimental. It has only been tried in Ch
 - **Choose a format:** Picture, or a Jar or Lid label that has a size in millimeters.
 - **Save picture** downloads what's showing, without the pins, as a PNG. A Picture is 2,400 pixels wide. **Save sheet** downloads a PDF of labels. **Copy link** gives an address that grows the same comb, on the same label.
 
+A press on the face of a pin, a lever's knob or the crown, or on the ring around it, takes that one. Where faces overlap it takes the one on top, and a press that just misses them all still catches one.
+
 Taking hold of a pin, a lever or the crown never moves it, wherever you take it. A lever turns by as much as the pointer has swung around its pin since then, the shorter way round, to the nearest degree, and stops at -30° and 30°. A drag that ends at the tilt or the place where it began is no edit. A press may take a number that you were typing, and so rearrange the label. The knob then goes with the comb, and still moves only as far as the pointer does, and a lever swings around where its pin was. A click adds its start at the place in the comb that was under the pointer as you pressed.
 
 The browser keeps one design, which is the last that you edited in any tab. Looking at a link doesn't replace it, and nor does Undo or Redo in a tab that's out of date. An edit in either does, and the page says so each time, as it does if you redo that edit. It adds no second warning while one is showing. Taking that edit back saves your own design again, and one more Undo shows it. Undo goes back 1,000 steps, and lasts until you leave the page. A link is the way to keep another design, so **copy the link to yours before you edit someone else's.**
@@ -116,7 +118,7 @@ The controls, dragging, the notes in the list of starts, Undo, keeping the desig
 - A label's `wording` is broken into rows and stacked in `blocks`. `arranging` proposes places for those and the comb, `layout` checks them, and `paper` tiles the labels.
 - `site/src/paint/` draws on the canvas, and `site/src/files/` makes the PNG and the PDF.
 - `studio`, `playback`, `hive` and `fitting`, in `site/src/`, hold the state, and `site/src/views/` has the controls. `hive` reaches the builder through the port in `bees`, so that a test can make it fail.
-- `levers.tests` drags the knobs by their edges, with a mouse and a finger, and `rules/handles.tests` draws designs, grips and swings. `rearranging.tests` presses while a number is being typed.
+- `levers.tests` drags the knobs by their edges, with a mouse and a finger, and `rules/handles.tests` draws designs, grips and swings. `rearranging.tests` presses while a number is being typed, and `faces.tests` presses among knobs that overlap.
 - `losing.tests` draws runs of edits, links, Undo and other tabs' saves, and checks that none loses a saved design, or replaces one that isn't showing without one warning.
 - `gold.tests` checks how the gold marks are painted, and `mark_style.tests` checks choosing the style.
 - `png.tests`, `marks.tests` and `ink.tests` read pictures back for the page tests, and `files/reading.tests` reads PDFs.

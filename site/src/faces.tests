@@ -43,6 +43,7 @@ test "on a jar label, the crown can be dragged by its right side, next to a leve
   drag(hand, crown.plus(0.35 * hand.tab.bounding_box("Brood nest").width, 0.0), -15.0)
   expect tilts(hand.tab) == ["-14°", "8°", "26°"] and census_of(hand.tab) == [14, 12, 317, 1]
   expect hand.middle_of("Brood nest").is_near(crown.plus(-15.0, 0.0))
+  if hand.pointer == :mouse { expect hand.tab.is_focused("Brood nest") }
 }
 
 // A knob is painted out to `face` pixels from its middle, counting its ring, and can be caught from
@@ -114,7 +115,7 @@ test "a press takes the top face that it's on, or else a knob that it just misse
       expect moved.size == 1
     }
 
-    hand.tab.press("escape")
     hand.let_go()
+    hand.tab.click("Undo")
   }
 }

@@ -6,6 +6,13 @@ import ./point { units_per_mm }
 // A lever stands up from a start's pin, and leans by its tilt.
 pub type Handle = pin(Size) | lever(Size) | nest
 
+// They're in the order that they're drawn.
+pub fn handles_of(design: Design) -> List<Handle> {
+  var all: List<Handle> = [:nest]
+  for index in 0..design.plan.starts.size { all += [:lever(index), :pin(index)] }
+  all
+}
+
 // Where a pointer is, in the comb's units. Unlike a Point, it can be any distance from the comb.
 pub data Place { x: Int, y: Int }
 

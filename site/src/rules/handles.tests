@@ -2,12 +2,6 @@ import random
 import ./helpers { scattered_plan }
 import ./plan { Spot }
 
-fn handles_of(design: Design) -> List<Handle> {
-  var all: List<Handle> = [:nest]
-  for index in 0..design.plan.starts.size { all += [:pin(index), :lever(index)] }
-  all
-}
-
 test "a handle is where it was whenever the pointer is back where it took hold" (
   original: Design,
   first: (i16, i16),

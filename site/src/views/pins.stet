@@ -26,8 +26,8 @@ fn Sight.place_at(self, x: F64, y: F64) -> Place {
   Place.nearest((x - @x) * @pixel, (y - @y) * @pixel)
 }
 
-// Where a pointer came down in the window, and how the comb lay there at that moment.
-data Press { pointer: Int, x: F64, y: F64, sight: Sight }
+// Where a pointer came down in the window, and what was there at that moment.
+data Press { pointer: Int, x: F64, y: F64, sight: Sight, handle: Handle? }
 
 var latest_press: Press? = none
 
@@ -48,21 +48,43 @@ fn note_press(event: browser.PointerEvent) {
     x: event.client_x,
     y: event.client_y,
     sight: Sight.now(),
+    handle: handle_at(event.client_x, event.client_y),
   }
 
   @was_comb_pressed = false
+}
+
+fn id_of(handle: Handle) -> HtmlName {
+  match handle {
+    :pin(index) => "pin-{index}"
+    :lever(index) => "lever-{index}"
+    :nest => "nest"
+  }
+}
+
+// pins.css draws a ring this wide around each knob, which counts as part of its face.
+const ring_pixels = 2.0
+
+// The top one of the faces that are at a place in the window.
+fn handle_at(x: F64, y: F64) -> Handle? {
+  handles.handles_of(studio.design).last_where(handle => {
+    box = page.rect("#{id_of(handle)}") else return false
+    radius = box.width / 2.0
+    (x - box.x - radius).hypot(y - box.y - radius) <= radius + ring_pixels
+  })
 }
 
 data Grip { press: Press, handle: Handle, original: Design }
 
 var grip: Grip? = none
 
-// A second finger takes over from the first.
+// A browser may give a finger's press to any knob near it, so a face that's right under it comes
+// first. A second finger takes over from the first.
 fn grab(handle: Handle, event: PointerEvent) {
   if event.button != 0 { return }
   press = @latest_press else return
   studio.finish_gesture()
-  @grip = Grip { press, handle, original: studio.design }
+  @grip = Grip { press, handle: press.handle else handle, original: studio.design }
 }
 
 fn follow(event: PointerEvent) {
@@ -145,7 +167,8 @@ pub view Pins() {
     </Placed>
     for index, start in studio.design.plan.starts key index {
       <Placed at={start.at}>
-        <div class="lever" style.rotate="{start.tilt}deg">
+        <div class="lever" style.--tilt="{start.tilt}deg">
+          <div class="stem"></div>
           <Knob
             handle={:lever(index)}
             aria-label="Lever of start {index + 1}"
@@ -179,6 +202,7 @@ view Placed(at: Spot, children: view()) {
 view Knob(handle: Handle, children: view(), ...button) {
   <button
     ...
+    id={id_of(handle)}
     on.pointerdown={grab(handle, event)}
     on.pointermove={follow(event)}
     on.pointerup={if @grip?.press.pointer == event.id { let_go() }}
