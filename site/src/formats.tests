@@ -95,6 +95,25 @@ test "a weight is printed in grams and ounces, until it's blanked" {
   }
 }
 
+test "a weight is on one line, or on two with a unit on each" {
+  set_time_limit(120s)
+  tab = open_finished()
+  tab.click("Jar format")
+  tab.type("Name", "Oak Honey")
+  for (field, number) in [("Width", "50"), ("Height", "40"), ("Weight", "340")] {
+    enter(tab, field, number)
+  }
+
+  lines = lines_on(tab).join("|")
+  expect lines.ends_with("Honey|340 g (12 oz)") or lines.ends_with("Honey|340 g|(12 oz)")
+  expect can_save(tab) == (true, true)
+  for (field, number) in [("Width", "90"), ("Height", "60"), ("Weight", "1361")] {
+    enter(tab, field, number)
+  }
+
+  expect lines_on(tab).join("|").ends_with("Honey|1361 g|(48 oz)")
+}
+
 test "a weight or a measure that's out of range is refused with the range, and is no edit" {
   set_time_limit(120s)
   tab = open_showing(fully_worded())
