@@ -154,6 +154,7 @@ pub spec fn keeps_the_rules(layout: Layout, brief: Brief) -> Bool {
     and layout.lines.flat_map(line => words_of(line.part, line.text))
       == brief.passages.flat_map(passage => words_of(passage.part, passage.text))
     and (every line in layout.lines { is_large_enough(line, brief.figure_height) })
+    and (every line in layout.lines { keeps_numbers_with_units(line) })
     and (every line in layout.lines { is_3_mm_inside(line.area(), brief.cut) })
     and (every corner in brief.outline { is_3_mm_inside(layout.comb.of_corner(corner), brief.cut) })
     and (every line in layout.lines {
@@ -183,6 +184,11 @@ spec fn is_large_enough(line: Line, figure_height: Int) -> Bool {
 
       line.size * figure_height >= millimeters * 100 * 1000
     }
+}
+
+// A weight's words are in order, so this leaves just "340 g (12 oz)", or "340 g" and "(12 oz)".
+spec fn keeps_numbers_with_units(line: Line) -> Bool {
+  if line.part is :weight(_) { line.text.ends_with(" g") or line.text.ends_with(" oz)") }
 }
 
 spec fn is_3_mm_inside(area: Area, cut: Cut) -> Bool {
