@@ -41,7 +41,7 @@ A **Jar** label is a rectangle, at first 90 mm by 60, and a **Lid** is a circle,
 
 A lid has the name and the small print. A jar label also has the weight, the producer (120 characters) and the batch (60), unless they're blank. The weight is whole grams from 10 to 5000, and reads like "250 g (8.8 oz)". A measure or a weight is taken when you press Enter or leave its field. One that's out of range is refused with the range, and changes nothing.
 
-The name is at least 12 points, and the rest at least 8. The weight's figures are at least 2 mm tall up to 50 g, 3 mm up to 200 g, 4 mm up to 1000 g, and 6 mm above that. Lines wrap only at spaces, so a word that's too long for the label doesn't fit. Spaces within a line are kept as typed.
+The name is at least 12 points, and the rest at least 8. The weight's figures are at least 2 mm tall up to 50 g, 3 mm up to 200 g, 4 mm up to 1000 g, and 6 mm above that. Lines wrap only at spaces, so a word that's too long for the label doesn't fit. Spaces within a line are kept as typed. The weight goes on one line, or on two as "340 g" and "(12 oz)", or else it doesn't fit.
 
 The page chooses the arrangement, and makes the lettering larger where there's room. The comb gets what's left, which has to be at least 20 mm along its longer side. Both stay 3 mm inside the cut, and clear of each other. If they can't, the page says so, shows the comb without lettering, and saves neither file. The design is kept. The lettering is in your device's fonts, so a link may wrap differently on another device.
 
@@ -93,7 +93,7 @@ A corner counts however slight it is, so once in a while a cell that's marked 7 
 ### A saved label has all its lettering, large enough, and never cut off
 
 - **Checked on every layout.** One that fails isn't used, and if none passes, the page says that it doesn't fit.
-- **Proved** of any layout that passes: it has every word that it was given, whole and in order, in type of at least the sizes above. The comb and the space that's set aside for each line are at least 3 mm inside the cut, and none of them overlaps another (`layout.stet`, `arranging.stet`). It's also proved that ounces are rounded to the nearest tenth (`weight.stet`).
+- **Proved** of any layout that passes: it has every word that it was given, whole and in order, in type of at least the sizes above, and each line of the weight ends with a unit, so that no number is parted from its own. The comb and the space that's set aside for each line are at least 3 mm inside the cut, and none of them overlaps another (`layout.stet`, `arranging.stet`). It's also proved that ounces are rounded to the nearest tenth (`weight.stet`).
 - **Only tested:** that each line's letters stay within its space, and that the weight's figures are as tall as they were measured to be. So are choosing the words for each format, writing out the weight, the comb's 20 mm, that it uses the spare room, and that a label that doesn't fit can't be saved. So is finding a layout: the search tries a few arrangements, so a label that's refused might just have been fitted by hand. Tests measure the margins, the lines and the heights of letters and figures in saved PNGs.
 
 ### No format changes the comb, and older designs give the same picture

@@ -19,7 +19,7 @@ pub fn arrange(brief: Brief, measure: fn(Part, Str) -> Ink) -> Layout? {
 
   paragraphs = brief.passages.map(passage => Paragraph {
     part: passage.part,
-    settings: wording.settings(passage.text, text => measure(passage.part, text)),
+    settings: wording.settings(passage, text => measure(passage.part, text)),
   })
 
   var best: Layout? = none, best_merit = 0.0

@@ -41,6 +41,14 @@ test "a word is never split, so one that's wider than the label doesn't fit" {
   expect arranged(Design { ..fully_worded(), title: "M".repeat(40) }) is none
 }
 
+test "a weight doesn't fit if its ounces are too wide for a line" {
+  // Each letter is 4.29 mm wide, so "(176.4 oz)" takes 42.9 mm, and the margins take 6.3.
+  design = Design { ..Example.three_ways.design(), format: :jar, jar_height: 100, weight: 5000 }
+  expect fitted(Design { ..design, jar_width: 50 }).lines.map(line => line.text)
+    == ["5000 g", "(176.4 oz)"]
+  expect arranged(Design { ..design, jar_width: 49 }) is none
+}
+
 test "a comb with no lettering reaches the margin" (
   jar_width: Measure,
   jar_height: Measure,

@@ -132,6 +132,7 @@ pub fn Layout.of(brief: Brief, comb: Placement, lines: [Line]) -> Layout? {
 
   for i, line in lines {
     if line.size < least_size(line.part, brief.figure_height) { return none }
+    if line.part is :weight(_) and not weight.ends_with_unit(line.text) { return none }
     area = line.area()
     if not area.is_inside(brief.cut) or not area.is_clear_of(comb.of_area(bounds)) { return none }
     if not lines[..i].all(earlier => area.is_clear_of(earlier.area())) { return none }

@@ -47,8 +47,17 @@ test "each part has its least size" {
     (:weight(1001), 1200),
   ]
   for (part, size) in sizes {
-    expect passes(part, "8", [line_at(part, "8", size, 0, 2000)])
-    expect not passes(part, "8", [line_at(part, "8", size - 1, 0, 2000)])
+    expect passes(part, "8 g", [line_at(part, "8 g", size, 0, 2000)])
+    expect not passes(part, "8 g", [line_at(part, "8 g", size - 1, 0, 2000)])
+  }
+}
+
+test "a weight can be broken only between its units" {
+  for (first, second, is_passed) in [
+    ("50 g", "(1.8 oz)", true), ("50", "g (1.8 oz)", false), ("50 g (1.8", "oz)", false),
+  ] {
+    lines = [line_at(:weight(50), first, 500, 0, 1500), line_at(:weight(50), second, 500, 0, 2000)]
+    expect passes(:weight(50), "50 g (1.8 oz)", lines) == is_passed
   }
 }
 

@@ -20,6 +20,9 @@ pub fn text(grams: Grams) -> Text {
   "{grams} g ({ounces} oz)"
 }
 
+// A weight may be broken only after a unit.
+pub fn ends_with_unit(line: Str) -> Bool { line.ends_with(" g") or line.ends_with(" oz)") }
+
 // How tall its figures have to be, in hundredths of a millimeter.
 pub table least_figure_height(grams: Grams) -> Int {
   10..=50    => 200

@@ -31,8 +31,8 @@ pub data Row { text: Text, ink: Ink }
 pub data Setting { rows: List<Row>, width: Int }
 
 // The narrowest setting for each number of rows, from one row up. Those have the most even rows.
-pub fn settings(text: Str, measure: fn(Str) -> Ink) -> List<Setting> {
-  words = spaced_words(text)
+pub fn settings(passage: Passage, measure: fn(Str) -> Ink) -> List<Setting> {
+  words = unbroken_pieces(passage)
   var found = List<Setting>(), room = Int.max_value()
   loop {
     setting = wrapped(words, room, measure)
@@ -41,6 +41,12 @@ pub fn settings(text: Str, measure: fn(Str) -> Ink) -> List<Setting> {
     room = setting.width - 1
     found.push(setting)
   }
+}
+
+// Each of a weight's numbers stays with its unit, as if they were one word.
+fn unbroken_pieces(passage: Passage) -> List<Text> {
+  words = spaced_words(passage.text)
+  if passage.part is :weight(_) { words.chunks(2).map(pair => pair.join("")) } else { words }
 }
 
 // Each word has the spaces that follow it, so that a row keeps them as they were typed.

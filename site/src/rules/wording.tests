@@ -2,8 +2,9 @@ import ./helpers { fully_worded, typewritten }
 
 fn texts_of(design: Design) -> List<Text> { passages(design).map(passage => passage.text) }
 
-fn breaks_of(text: Str) -> List<Text> {
-  settings(text, typewritten).map(setting => setting.rows.map(row => row.text).join("|"))
+fn breaks_of(text: Str, part: Part = :name) -> List<Text> {
+  settings(Passage { part, text }, typewritten)
+    .map(setting => setting.rows.map(row => row.text).join("|"))
 }
 
 test "a jar label has all five passages, and a lid has just the name and the small print" {
@@ -30,15 +31,19 @@ test "rows are as even as they can be, and keep the spaces within them" {
     == ["Twenty-seven\u{a0}B a b", "Twenty-seven\u{a0}B|a b"]
 }
 
-test "a weight wraps between its two units before it wraps anywhere else" (grams: Grams) {
-  expect breaks_of(weight.text(grams))[1].contains(" g|(")
+test "a weight wraps between its two units and nowhere else, unlike a name of the same words" (
+  grams: Grams,
+) {
+  text = weight.text(grams)
+  expect breaks_of(text, part: :weight(grams)) == [text, text.replace(" g (", " g|(")]
+  expect breaks_of(text).any(rows => rows.ends_with("|oz)"))
 }
 
 test "every setting has all the words that were typed, whole and in order" (words: List<Text>) {
   text = words.join(" ").first_bytes(120)
   if text.is_blank() { return }
   expect breaks_of(text)[0] == text.trim()
-  for setting in settings(text, typewritten) {
+  for setting in settings(Passage { part: :name, text }, typewritten) {
     expect setting.rows.map(row => row.text).join(" ").words().list() == text.words().list()
   }
 }
