@@ -26,7 +26,7 @@ pub fn inked_in(image: Image) -> Inked {
 }
 
 // The pieces of ink that have blank rows between them.
-fn rows_in(image: Image, area: Area) -> List<Area> {
+pub fn rows_in(image: Image, area: Area) -> List<Area> {
   runs(area.top, area.bottom, y => has_ink(image, Area { ..area, top: y, bottom: y + 1 }))
     .map(((top, bottom)) => trimmed(image, Area { ..area, top, bottom }))
 }

@@ -1,0 +1,47 @@
+// Which way the lettering runs, going by where its punctuation is in a saved picture.
+import test_tabs
+import ./helpers { enter, lines_on, open_finished, save }
+import ./ink { columns_in, inked_in, rows_in }
+import ./png { Image }
+import ./rules/layout { Area }
+
+with test_tabs
+
+type End = left | right
+
+// Dots that hang under Arabic letters aren't a line.
+fn pieces_of_lines(image: Image) -> List<List<Area>> {
+  lines = inked_in(image).lines.filter(line => line.bottom - line.top > 25)
+  lines.map(line => columns_in(image, line))
+}
+
+// The ends of each line that have a "!".
+fn exclaimed_ends(image: Image) -> List<List<End>> {
+  pieces_of_lines(image).map(pieces => End.all.filter(end => {
+    is_exclamation(image, pieces[if end == :left { 0 } else { pieces.size - 1 }])
+  }))
+}
+
+// It's a narrow stroke with a dot under it.
+fn is_exclamation(image: Image, piece: Area) -> Bool {
+  rows_in(image, piece).size == 2 and 2 * (piece.right - piece.left) < piece.bottom - piece.top
+}
+
+test "an Arabic name ends at the left, over small print that ends at the right" {
+  set_time_limit(240s)
+  tab = open_finished()
+  tab.click("Clear")
+  tab.paste("Name", "عسل السدر الجبلي!")
+  tab.paste("Small print", "Raw honey!")
+  expect exclaimed_ends(png.decode(save(tab).body)) == [[:left], [:right]]
+
+  tab.click("Jar format")
+  enter(tab, "Weight", "340")
+  (lines, image) = (lines_on(tab), png.decode(save(tab).body))
+  expect lines[lines.size - 2..] == ["Raw honey!", "340 g (12 oz)"]
+  expect exclaimed_ends(image)[lines.size - 3..] == [[:left], [:right], []]
+
+  // The weight begins with a figure, and ends with a bracket that reaches below it.
+  weight = pieces_of_lines(image)[lines.size - 1]
+  expect weight[0].bottom + 10 < weight[weight.size - 1].bottom
+}
