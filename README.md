@@ -43,6 +43,8 @@ A lid has the name and the small print. A jar label also has the weight, the pro
 
 The name is at least 12 points, and the rest at least 8. The weight's figures are at least 2 mm tall up to 50 g, 3 mm up to 200 g, 4 mm up to 1000 g, and 6 mm above that. Lines wrap only at spaces, so a word that's too long for the label doesn't fit. Spaces within a line are kept as typed. The weight goes on one line, or on two as "340 g" and "(12 oz)", or else it doesn't fit.
 
+The name, the small print, the producer and the batch each run in the direction of their own first letter, on all their lines and in every format, including a Picture. With no letter they run left to right, as the weight always does. **That one rule is the limit:** there's no setting for it, so an Arabic or Hebrew name that begins with a Latin word runs left to right.
+
 The page chooses the arrangement, and makes the lettering larger where there's room. The comb gets what's left, which has to be at least 20 mm along its longer side. Both stay 3 mm inside the cut, and clear of each other. If they can't, the page says so, shows the comb without lettering, and saves neither file. The design is kept. The lettering is in your device's fonts, so a link may wrap differently on another device.
 
 **Save picture** gives one label with its bleed, at 600 dots to the inch, which the PNG records. **Save sheet** gives one upright page of A4 or US Letter, at the same resolution, to print at actual size. Each label takes a box of its size plus its bleed. The boxes touch, as many as fit 10 mm from the paper's edges, in a centered block. They're all turned a quarter turn if more then fit. Gray ticks line up with a jar label's edges, and a lid has a gray ring 0.2 mm outside its cut.
@@ -94,7 +96,7 @@ A corner counts however slight it is, so once in a while a cell that's marked 7 
 
 - **Checked on every layout.** One that fails isn't used, and if none passes, the page says that it doesn't fit.
 - **Proved** of any layout that passes: it has every word that it was given, whole and in order, in type of at least the sizes above, and each line of the weight ends with a unit, so that no number is parted from its own. The comb and the space that's set aside for each line are at least 3 mm inside the cut, and none of them overlaps another (`layout.stet`, `arranging.stet`). It's also proved that ounces are rounded to the nearest tenth (`weight.stet`).
-- **Only tested:** that each line's letters stay within its space, and that the weight's figures are as tall as they were measured to be. So are choosing the words for each format, writing out the weight, the comb's 20 mm, that it uses the spare room, and that a label that doesn't fit can't be saved. So is finding a layout: the search tries a few arrangements, so a label that's refused might just have been fitted by hand. Tests measure the margins, the lines and the heights of letters and figures in saved PNGs.
+- **Only tested:** that each line's letters stay within its space, and that the weight's figures are as tall as they were measured to be. So are choosing the words for each format, which way they run, writing out the weight, the comb's 20 mm, that it uses the spare room, and that a label that doesn't fit can't be saved. So is finding a layout: the search tries a few arrangements, so a label that's refused might just have been fitted by hand. Tests measure the margins, the lines and the heights of letters and figures in saved PNGs.
 
 ### No format changes the comb, and older designs give the same picture
 
@@ -108,7 +110,7 @@ Tests also measure how far each gold mark's color is from the hexagons beside it
 
 ### The saved picture is what's showing
 
-This is only tested. Tests decode the PNG, compare 300 of its pixels with the canvas, and read its marks, numerals, meeting lines, lettering and backdrop, for a finished comb and for one that hasn't relaxed. They check how far the lettering reaches, and not what it spells.
+This is only tested. Tests decode the PNG, compare 300 of its pixels with the canvas, and read its marks, numerals, meeting lines, lettering and backdrop, for a finished comb and for one that hasn't relaxed. They check how far the lettering reaches and which end of each line has its punctuation, and not what it spells.
 
 The controls, dragging, the notes in the list of starts, Undo, keeping the design, the warning that it's been replaced, and links are only tested too.
 
@@ -120,6 +122,7 @@ The controls, dragging, the notes in the list of starts, Undo, keeping the desig
 - `studio`, `playback`, `hive` and `fitting`, in `site/src/`, hold the state, and `site/src/views/` has the controls. `hive` reaches the builder through the port in `bees`, so that a test can make it fail.
 - `levers.tests` drags the knobs by their edges, with a mouse and a finger, and `rules/handles.tests` draws designs, grips and swings. `rearranging.tests` presses while a number is being typed, and `faces.tests` presses among knobs that overlap.
 - `losing.tests` draws runs of edits, links, Undo and other tabs' saves, and checks that none loses a saved design, or replaces one that isn't showing without one warning.
+- `warning.tests` tries that warning by each kind of control, and `direction.tests` reads which way saved lettering runs.
 - `gold.tests` checks how the gold marks are painted, and `mark_style.tests` checks choosing the style.
 - `png.tests`, `marks.tests` and `ink.tests` read pictures back for the page tests, and `files/reading.tests` reads PDFs.
 

@@ -38,10 +38,10 @@ task fit {
     figure_height: lines.figure_height(pen),
   }
 
-  @shown = arrange(brief, (part, text) => lines.measure(pen, part, text))
+  @shown = arrange(brief, (passage, row) => lines.measure(pen, passage, row))
   @fitted_order = if @shown is none { none } else { @order }
   if @shown is none {
     @shown =
-      arrange(Brief { ..brief, passages: [] }, (part, text) => lines.measure(pen, part, text))
+      arrange(Brief { ..brief, passages: [] }, (passage, row) => lines.measure(pen, passage, row))
   }
 }

@@ -100,6 +100,21 @@ test "the longest wording is whole, with letters that reach far from their lines
   _ = expect_whole(tab, png.decode(save(tab).body))
 }
 
+test "the longest wording is whole when it runs right to left" {
+  set_time_limit(240s)
+  tab = open_showing(on_clear(Design {
+    ..fully_worded(),
+    jar_width: 64,
+    jar_height: 90,
+    title: "דבש פרחי בר (Oak) 2027, ללא סינון! ".repeat(2).first_bytes(88),
+    subtitle: "דבש fjord! ".repeat(5),
+    producer: "משק האלון 12, Ludlow jf. ".repeat(4),
+    batch: "לל|W 27A? ".repeat(6),
+  }))
+
+  _ = expect_whole(tab, png.decode(save(tab).body))
+}
+
 test "a lid's comb and lettering are within 27 mm of its center, and its backdrop within 32" {
   set_time_limit(240s)
   tab = open_showing(Design { ..fully_worded(), format: :lid })

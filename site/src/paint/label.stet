@@ -1,8 +1,9 @@
 // The label that the comb sits on: its size, its backdrop and its lettering.
 import browser
 import ../rules/design { Design }
+import ../rules/direction { direction_of }
 import ../rules/layout { Layout, full_scale }
-import ./pen { Pen, glow }
+import ./pen { Pen, glow, set_direction }
 
 // The picture reaches this far left, right and up from the middle of the comb.
 pub const picture_reach = 7600.0
@@ -85,6 +86,7 @@ pub fn paint_lettering(pen: Pen, design: Design) {
 fn write_line(pen: Pen, line: Str, style: Str, largest: F64, baseline: Int) {
   text = line.trim()
   if text.is_empty() { return }
+  set_direction(pen, direction_of(text))
   pen.font = "{style} {largest}px {serif}"
   size = largest * min(1.0, 1.7 * picture_reach / pen.measure_text(text).width)
   pen.font = "{style} {size}px {serif}"

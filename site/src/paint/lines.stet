@@ -2,9 +2,9 @@
 import browser
 import ../rules/design { Backdrop }
 import ../rules/layout { FigureHeight, Line }
-import ../rules/wording { Ink, Part, em }
+import ../rules/wording { Ink, Part, Passage, em }
 import ./label { serif }
-import ./pen { Pen }
+import ./pen { Pen, set_direction }
 
 // Type is always measured and painted at this size, and scaled by the pen, since a browser spaces
 // its letters a little differently at each size. Much larger type is measured less exactly.
@@ -30,10 +30,11 @@ table color_of(part: Part, backdrop: Backdrop) -> Str {
   _     | _     => "#6e3a0c"
 }
 
-pub fn measure(pen: Pen, part: Part, text: Str) -> Ink {
-  pen.font = font_of(part)
+pub fn measure(pen: Pen, passage: Passage, row: Str) -> Ink {
+  pen.font = font_of(passage.part)
   pen.text_align = :left
-  metrics = pen.measure_text(text)
+  set_direction(pen, passage.direction())
+  metrics = pen.measure_text(row)
   Ink {
     left: -thousandths(metrics.actual_bounding_box_left),
     top: -thousandths(metrics.actual_bounding_box_ascent),
@@ -47,7 +48,8 @@ fn thousandths(pixels: F64) -> Int { (pixels * F64(em) / font_pixels).ceil().to_
 pub fn figure_height(pen: Pen) -> FigureHeight {
   var shortest = em
   for digit in 0..=9 {
-    shortest = min(shortest, -measure(pen, :weight(10), "{digit}").top)
+    figure = Passage { part: :weight(10), text: "{digit}" }
+    shortest = min(shortest, -measure(pen, figure, figure.text).top)
   }
 
   // The browser rounds its measures up, and may round a figure down by a dot as it paints it.
@@ -63,6 +65,7 @@ pub fn paint(pen: Pen, lines: [Line], backdrop: Backdrop) {
     pen.transform(scale, 0, 0, scale, line.x, line.y)
     pen.font = font_of(line.part)
     pen.fill_style = color_of(line.part, backdrop)
+    set_direction(pen, line.direction)
     pen.fill_text(line.text, 0, 0)
     pen.restore()
   }

@@ -1,6 +1,7 @@
 // Small helpers for drawing on a canvas.
 import browser
 import math { tau }
+import ../rules/direction { Direction }
 import ../rules/point { Point }
 
 pub type Pen = CanvasRenderingContext2D
@@ -17,6 +18,13 @@ pub fn Color.lit(self, light: F64) -> Color {
 }
 
 pub fn Color.css(self) -> Text { "hsl({@hue.round()} {@saturation}% {@lightness.round()}%)" }
+
+pub fn set_direction(pen: Pen, direction: Direction) {
+  pen.direction = match direction {
+    :left_to_right => :ltr
+    :right_to_left => :rtl
+  }
+}
 
 // Adds a polygon to the pen's path.
 pub fn add_polygon(pen: Pen, corners: [Point]) {

@@ -3,7 +3,7 @@
 import ./blocks { Block, Paragraph, Style }
 import ./layout { Area, Brief, Layout, Line, Placement, bounds_of, full_scale, least_margin }
 import ./point { Point }
-import ./wording { Ink, Part }
+import ./wording { Ink, Passage }
 
 // The smallest lettering has this margin. The little extra is for ink that's rounded to whole dots.
 const tight_margin = least_margin + 15
@@ -14,12 +14,13 @@ const zoom_steps = 12
 data Draft { comb: Placement, lines: List<Line>, flaws: Int }
 
 // Returns none if it doesn't all fit.
-pub fn arrange(brief: Brief, measure: fn(Part, Str) -> Ink) -> Layout? {
+pub fn arrange(brief: Brief, measure: fn(Passage, Str) -> Ink) -> Layout? {
   claim if result is some(found) { layout.keeps_the_rules(found, brief) }
 
   paragraphs = brief.passages.map(passage => Paragraph {
     part: passage.part,
-    settings: wording.settings(passage, text => measure(passage.part, text)),
+    direction: passage.direction(),
+    settings: wording.settings(passage, text => measure(passage, text)),
   })
 
   var best: Layout? = none, best_merit = 0.0

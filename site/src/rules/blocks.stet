@@ -1,4 +1,5 @@
 // Lettering that's stacked into a block of centered lines.
+import ./direction { Direction }
 import ./layout { FigureHeight, Line, least_size }
 import ./wording { Part, Setting, em }
 
@@ -27,12 +28,13 @@ pub fn Style.size_of(self, part: Part) -> Int {
 }
 
 // A passage, with each way that it can be broken.
-pub data Paragraph { part: Part, settings: List<Setting> }
+pub data Paragraph { part: Part, direction: Direction, settings: List<Setting> }
 
 // Its lines are centered on x = 0, and its top is at y = 0. `breaks` is how often they wrap.
 pub data Block { lines: List<Line> = [], width: Int = 0, height: Int = 0, breaks: Int = 0 }
 
-fn Block.add(edit self, part: Part, setting: Setting, style: Style) {
+fn Block.add(edit self, paragraph: Paragraph, setting: Setting, style: Style) {
+  Paragraph { part, direction, .. } = paragraph
   size = style.size_of(part)
   for i, row in setting.rows {
     if i > 0 {
@@ -44,7 +46,7 @@ fn Block.add(edit self, part: Part, setting: Setting, style: Style) {
 
     y = @height + (max(ascent, -row.ink.top) * size).ceil_div(em)
     x = -(row.ink.left + row.ink.right) * size / (2 * em)
-    @lines.push(Line { part, text: row.text, ink: row.ink, size, x, y })
+    @lines.push(Line { part, direction, text: row.text, ink: row.ink, size, x, y })
     @height = y + (max(descent, row.ink.bottom) * size).ceil_div(em)
   }
 
@@ -63,7 +65,7 @@ pub fn within(width: Int, paragraphs: [Paragraph], style: Style) -> Block? {
   for paragraph in paragraphs {
     size = style.size_of(paragraph.part)
     setting = try paragraph.settings.first_where(setting => width_of(setting, size) <= width)
-    block.add(paragraph.part, setting, style)
+    block.add(paragraph, setting, style)
   }
 
   block
@@ -75,7 +77,7 @@ pub fn all_within(side: Int, paragraphs: [Paragraph], style: Style) -> List<Bloc
   for paragraph in paragraphs {
     found = found.flat_map(above => paragraph.settings.filter_map(setting => {
       var block = copy above
-      block.add(paragraph.part, setting, style)
+      block.add(paragraph, setting, style)
       if block.width <= side and block.height <= side { some(block) } else { none }
     }))
   }

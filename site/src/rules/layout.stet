@@ -1,5 +1,6 @@
 // Where the comb and the lettering go on a label, and the check that every layout has to pass.
 // Lengths are in hundredths of a millimeter from the label's center, and y points down.
+import ./direction { Direction }
 import ./format { Cut }
 import ./point { Point, units_per_mm }
 import ./weight
@@ -87,8 +88,8 @@ fn Placement.of_corner(self, corner: Point) -> Area {
   @of_area(rim_around(Area { left: corner.x, top: corner.y, right: corner.x, bottom: corner.y }))
 }
 
-// A row of lettering, whose baseline begins at x and y.
-pub data Line { part: Part, text: Text, ink: Ink, size: Int, x: Int, y: Int }
+// A row of lettering. The left end of its baseline is at x and y, whichever way it runs.
+pub data Line { part: Part, direction: Direction, text: Text, ink: Ink, size: Int, x: Int, y: Int }
 
 // The box around its ink, rounded outward.
 pub fn Line.area(self) -> Area {

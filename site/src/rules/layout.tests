@@ -7,7 +7,7 @@ fn brief_for(cut: Cut, passages: [Passage]) -> Brief {
 }
 
 fn line_at(part: Part, text: Str, size: Int, x: Int, y: Int) -> Line {
-  Line { part, text, ink: typewritten(text), size, x, y }
+  Line { part, direction: :left_to_right, text, ink: typewritten(text), size, x, y }
 }
 
 // It's on a jar label of 90 by 60, where the comb covers 30 mm by 15 in the middle.

@@ -1,6 +1,7 @@
 // What a label says, and the ways to break that into rows. Lengths here are in thousandths of the
 // type's size.
 import ./design { Design }
+import ./direction { Direction, direction_of }
 import ./weight { Grams }
 
 pub const em = 1000
@@ -8,6 +9,9 @@ pub const em = 1000
 pub type Part = name | small_print | weight(Grams) | producer | batch
 
 pub data Passage { part: Part, text: Text }
+
+// All its rows run this way. A weight's first letter is always its "g".
+pub fn Passage.direction(self) -> Direction { direction_of(@text) }
 
 // What's printed on a design's label, from top to bottom.
 pub fn passages(design: Design) -> List<Passage> {
@@ -20,7 +24,7 @@ pub fn passages(design: Design) -> List<Passage> {
   all.filter(((_, text)) => not text.is_blank()).map(((part, text)) => Passage { part, text })
 }
 
-// How far a row's ink reaches from where its baseline begins. `left` and `top` may be negative.
+// How far a row's ink reaches from the left end of its baseline. `left` and `top` may be negative.
 pub data Ink { left: Int, top: Int, right: Int, bottom: Int }
 
 pub fn Ink.width(self) -> Int { @right - @left }

@@ -114,6 +114,7 @@ view JarWording() {
   <label class="choice">
     "Producer"
     <input
+      dir="auto"
       maxlength={longest_producer}
       placeholder="Your name and address"
       value={studio.design.producer}
@@ -145,6 +146,7 @@ view LineField(label: Str, line: Line, example: Str, on.write: Line) {
   <label class="choice">
     {label}
     <input
+      dir="auto"
       maxlength={longest_line}
       placeholder={example}
       value={line}
