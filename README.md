@@ -21,9 +21,11 @@ It's written in Stet, whose pages are experimental. It has only been tried in Ch
 
 A press on the face of a pin, a lever's knob or the crown, or on the ring around it, takes that one. Where faces overlap it takes the one on top, and a press that just misses them all still catches one.
 
-Taking hold of a pin, a lever or the crown never moves it, wherever you take it. A lever turns by as much as the pointer has swung around its pin since then, the shorter way round, to the nearest degree, and stops at -30° and 30°. A drag that ends at the tilt or the place where it began is no edit. A press may take a number that you were typing, and so rearrange the label. The knob then goes with the comb, and still moves only as far as the pointer does, and a lever swings around where its pin was. A click adds its start at the place in the comb that was under the pointer as you pressed.
+Taking hold of a pin, a lever or the crown never moves it, wherever you take it. A lever turns by as much as the pointer has swung around its pin since then, the shorter way round, to the nearest degree, and stops at -30° and 30°. A drag that ends at the tilt or the place where it began is no edit.
 
-The browser keeps one design, which is the last that you edited in any tab. Looking at a link doesn't replace it, and nor does Undo or Redo in a tab that's out of date. An edit in either does, and the page says so each time, as it does if you redo that edit. It adds no second warning while one is showing. Taking that edit back saves your own design again, and one more Undo shows it. Undo goes back 1,000 steps, and lasts until you leave the page. A link is the way to keep another design, so **copy the link to yours before you edit someone else's.**
+A press may take a number that you were typing, and so rearrange the label. The knob then goes with the comb, and still moves only as far as the pointer does, and a lever swings around where its pin was. A click adds its start at the place in the comb that was under the pointer as you pressed.
+
+The browser keeps one design, which is the last that you edited in any tab. Looking at a link doesn't replace it, and nor does Undo or Redo in a tab that's out of date. An edit in either does, and the page says so each time, unless that warning is still showing. Taking that edit back saves your own design again, and one more Undo shows it. Redoing the edit warns you again. Undo goes back 1,000 steps, and lasts until you leave the page. A link is the way to keep another design, so **copy the link to yours before you edit someone else's.**
 
 The comb is grown past the outline and then cut to it. A cell that the outline cuts is drawn, but is neither marked nor counted, even if it loses only one corner.
 
@@ -95,7 +97,7 @@ A corner counts however slight it is, so once in a while a cell that's marked 7 
 ### A saved label has all its lettering, large enough, and never cut off
 
 - **Checked on every layout.** One that fails isn't used, and if none passes, the page says that it doesn't fit.
-- **Proved** of any layout that passes: it has every word that it was given, whole and in order, in type of at least the sizes above, and each line of the weight ends with a unit, so that no number is parted from its own. The comb and the space that's set aside for each line are at least 3 mm inside the cut, and none of them overlaps another (`layout.stet`, `arranging.stet`). It's also proved that ounces are rounded to the nearest tenth (`weight.stet`).
+- **Proved** of any layout that passes: it has every word that it was given, whole and in order, in type of at least the sizes above, and each line of the weight ends with "g" or "oz)". The comb and the space that's set aside for each line are at least 3 mm inside the cut, and none of them overlaps another (`layout.stet`, `arranging.stet`). It's also proved that ounces are rounded to the nearest tenth (`weight.stet`).
 - **Only tested:** that each line's letters stay within its space, and that the weight's figures are as tall as they were measured to be. So are choosing the words for each format, which way they run, writing out the weight, the comb's 20 mm, that it uses the spare room, and that a label that doesn't fit can't be saved. So is finding a layout: the search tries a few arrangements, so a label that's refused might just have been fitted by hand. Tests measure the margins, the lines and the heights of letters and figures in saved PNGs.
 
 ### No format changes the comb, and older designs give the same picture
@@ -122,7 +124,7 @@ The controls, dragging, the notes in the list of starts, Undo, keeping the desig
 - `studio`, `playback`, `hive` and `fitting`, in `site/src/`, hold the state, and `site/src/views/` has the controls. `hive` reaches the builder through the port in `bees`, so that a test can make it fail.
 - `levers.tests` drags the knobs by their edges, with a mouse and a finger, and `rules/handles.tests` draws designs, grips and swings. `rearranging.tests` presses while a number is being typed, and `faces.tests` presses among knobs that overlap.
 - `losing.tests` draws runs of edits, links, Undo and other tabs' saves, and checks that none loses a saved design, or replaces one that isn't showing without one warning.
-- `warning.tests` tries that warning by each kind of control, and `direction.tests` reads which way saved lettering runs.
+- `warning.tests` tries that warning with a field, a slider and Redo, and `direction.tests` reads which way saved lettering runs.
 - `gold.tests` checks how the gold marks are painted, and `mark_style.tests` checks choosing the style.
 - `png.tests`, `marks.tests` and `ink.tests` read pictures back for the page tests, and `files/reading.tests` reads PDFs.
 

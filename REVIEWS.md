@@ -1,5 +1,7 @@
 # Reviews
 
+Bugs 1 to 3 below have since been fixed, and so have the weight's wrapping and the direction of Arabic and Hebrew. The owner chose to leave the gold five as it is.
+
 ## 2027-01-08, at 9794418
 
 I drove the released page in Chromium, with a mouse at 1440 by 900 and a finger at 390 by 800, and found two bugs.
