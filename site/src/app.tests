@@ -1,5 +1,5 @@
 import test_tabs { css }
-import ./helpers { census_of, color_at, let_it_paint, open_finished, tilts }
+import ./testing/tabs { census_of, color_at, let_it_paint, open_finished, tilts }
 
 with test_tabs
 

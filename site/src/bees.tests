@@ -1,5 +1,5 @@
 import test_tabs { BrowserTab, css, role }
-import ./helpers { census_of, color_at, let_it_paint, open_finished, tilts }
+import ./testing/tabs { census_of, color_at, let_it_paint, open_finished, tilts }
 
 // These can't fit the walls together if there are just four starts.
 data ClumsyBees {}

@@ -1,13 +1,13 @@
 // Which way the lettering runs, going by where its punctuation is in a saved picture.
 import random
 import test_tabs
-import ./helpers { enter, lines_on, open_finished, open_showing, save }
-import ./ink { columns_in, inked_in, rows_in }
-import ./png { Image }
 import ./rules/design { Design }
 import ./rules/examples { Example }
 import ./rules/format { Format }
 import ./rules/layout { Area }
+import ./testing/ink { columns_in, inked_in, rows_in }
+import ./testing/png { Image }
+import ./testing/tabs { enter, lines_on, open_finished, open_showing, save }
 
 with test_tabs
 

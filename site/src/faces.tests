@@ -3,12 +3,12 @@ import math { tau }
 import random
 import test_tabs
 import ./bees { Bees }
-import ./hand { Hand, Pixel, Pointer }
-import ./helpers { IdleBees, census_of, let_it_paint, place_of, saved_design, show, tilts }
-import ./rules/helpers as samples { fully_worded }
 import ./rules/design { Design }
 import ./rules/format { Format }
+import ./rules/helpers { fully_worded }
 import ./rules/plan { Plan, Spot, Start }
+import ./testing/hand { Hand, Pixel, Pointer }
+import ./testing/tabs { IdleBees, census_of, let_it_paint, place_of, saved_design, show, tilts }
 
 with test_tabs
 

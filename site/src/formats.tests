@@ -1,8 +1,8 @@
 // Jar and lid labels, as the page shows them.
 import test_tabs { BrowserTab, css, role, wait }
-import ./helpers { census_of, enter, let_it_paint, lines_on, open_finished, open_showing }
 import ./rules/design { Design }
-import ./rules/helpers as samples { fully_worded }
+import ./rules/helpers { fully_worded }
+import ./testing/tabs { census_of, enter, let_it_paint, lines_on, open_finished, open_showing }
 
 with test_tabs
 

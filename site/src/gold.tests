@@ -1,9 +1,5 @@
 // The gold marks, as they're painted.
 import test_tabs { BrowserTab, TestColor }
-import ./helpers { color_in, enter, open_finished, open_showing, save }
-import ./ink { Magnifier, inked_in }
-import ./marks { comb_of, expect_gold, Gold, gilt, gold_on, shade_of }
-import ./png { Image }
 import ./rules/cell { Cell }
 import ./rules/comb { Comb }
 import ./rules/design { Backdrop, Design, Honey }
@@ -11,6 +7,10 @@ import ./rules/examples { Example }
 import ./rules/plan { Plan, Spot, Start }
 import ./rules/point { Point, turn }
 import ./rules/stores { Nest, fill }
+import ./testing/ink { Magnifier, inked_in }
+import ./testing/marks { Gold, comb_of, expect_gold, gilt, gold_on, shade_of }
+import ./testing/png { Image }
+import ./testing/tabs { color_in, enter, open_finished, open_showing, save }
 
 with test_tabs
 

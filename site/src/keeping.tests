@@ -1,5 +1,5 @@
 import test_tabs
-import ./helpers { census_of, copy_link, open_finished, point_at, press_at, tilts }
+import ./testing/tabs { census_of, copy_link, open_finished, point_at, press_at, tilts }
 
 with test_tabs
 

@@ -1,5 +1,5 @@
 import test_tabs { BrowserTab, TestFile }
-import ./helpers { color_at, let_it_paint, open_finished, place_of, save }
+import ./testing/tabs { color_at, let_it_paint, open_finished, place_of, save }
 
 with test_tabs
 

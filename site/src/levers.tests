@@ -1,10 +1,10 @@
 // Dragging with a mouse and with a finger.
 import test_tabs { BrowserTab, css }
-import ./hand { Hand, Pixel, Pointer }
-import ./helpers { census_of, let_it_paint, show, tilts }
 import ./rules/design { Design }
-import ./rules/helpers as samples { fully_worded }
+import ./rules/helpers { fully_worded }
 import ./rules/plan { Plan, Spot, Start }
+import ./testing/hand { Hand, Pixel, Pointer }
+import ./testing/tabs { census_of, let_it_paint, show, tilts }
 
 with test_tabs
 

@@ -4,12 +4,12 @@ import json
 import random
 import test_tabs { BrowserTab, wait }
 import ./bees { Bees }
-import ./helpers {
-  IdleBees, open_finished, point_at, point_at_brood, press_at, saved_design, warnings,
-}
 import ./rules/design { Design, Line }
 import ./rules/examples { Example }
 import ./rules/link
+import ./testing/tabs {
+  IdleBees, open_finished, point_at, point_at_brood, press_at, saved_design, warnings,
+}
 
 with test_tabs, Bees = IdleBees {}
 

@@ -1,11 +1,11 @@
 // Choosing the style of the marks.
 import codec
 import test_tabs { BrowserTab, TestColor, css, open_tab, wait }
-import ./helpers {
+import ./rules/examples { Example }
+import ./testing/marks { Gold, comb_of, expect_marks, gold_on, navy, plum, shade_of, teal }
+import ./testing/tabs {
   census_of, color_on_canvas, copy_link, let_it_paint, open_finished, pixels_per_unit, save, tilts,
 }
-import ./marks { Gold, comb_of, expect_marks, gold_on, navy, plum, shade_of, teal }
-import ./rules/examples { Example }
 
 with test_tabs
 

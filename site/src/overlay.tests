@@ -1,8 +1,4 @@
 import test_tabs { BrowserTab, TestColor, css }
-import ./helpers {
-  census_of, color_at, color_on_canvas, let_it_paint, open_finished, pixels_per_unit,
-}
-import ./marks { comb_of, expect_marks, mark_on, navy, neighbor_counts, numeral_in, plum, teal }
 import ./rules/cell { Cell }
 import ./rules/comb { Comb }
 import ./rules/design { Design }
@@ -10,6 +6,12 @@ import ./rules/examples { Example }
 import ./rules/link
 import ./rules/plan { Plan, Spot, Start }
 import ./rules/polygon
+import ./testing/marks {
+  comb_of, expect_marks, mark_on, navy, neighbor_counts, numeral_in, plum, teal,
+}
+import ./testing/tabs {
+  census_of, color_at, color_on_canvas, let_it_paint, open_finished, pixels_per_unit,
+}
 
 with test_tabs
 

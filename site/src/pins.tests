@@ -1,5 +1,5 @@
 import test_tabs { BrowserTab, css }
-import ./helpers {
+import ./testing/tabs {
   census_of, color_at, let_it_paint, open_finished, pixel_of, place_of, point_at, press_at, tilts,
 }
 

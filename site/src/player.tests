@@ -1,5 +1,5 @@
 import test_tabs { BrowserTab, TestColor, css, open_tab, wait }
-import ./helpers { census_of, color_at, let_it_paint, open_finished, press_at, tilts }
+import ./testing/tabs { census_of, color_at, let_it_paint, open_finished, press_at, tilts }
 
 with test_tabs
 

@@ -1,11 +1,11 @@
 // A press on the picture takes the number that was being typed, and so rearranges the label.
 import test_tabs
-import ./hand { Hand, Pixel, Pointer }
-import ./helpers { let_it_paint, lines_on, saved_design, show, tilts }
 import ./rules/design { Design }
 import ./rules/format { Format }
-import ./rules/helpers as samples { fully_worded }
+import ./rules/helpers { fully_worded }
 import ./rules/plan { Spot }
+import ./testing/hand { Hand, Pixel, Pointer }
+import ./testing/tabs { let_it_paint, lines_on, saved_design, show, tilts }
 
 with test_tabs
 

@@ -1,10 +1,10 @@
 // These open the saved picture and look at what's in it.
 import test_tabs { BrowserTab, css }
-import ./helpers { color_in, let_it_paint, open_finished, save }
-import ./marks { comb_of, expect_marks, mark_on, neighbor_counts, numeral_in }
-import ./png { Image }
 import ./rules/examples { Example }
 import ./rules/point { Point }
+import ./testing/marks { comb_of, expect_marks, mark_on, neighbor_counts, numeral_in }
+import ./testing/png { Image }
+import ./testing/tabs { color_in, let_it_paint, open_finished, save }
 
 with test_tabs
 

@@ -1,5 +1,5 @@
 import test_tabs { BrowserTab, css }
-import ./helpers { census_of, color_at, let_it_paint, open_finished }
+import ./testing/tabs { census_of, color_at, let_it_paint, open_finished }
 
 with test_tabs
 

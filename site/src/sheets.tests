@@ -1,10 +1,10 @@
 // The choice of paper, and the sheets that the page saves.
 import test_tabs { BrowserTab, open_tab }
-import ./files/reading { number_after, object_at, page_entries, page_of }
-import ./helpers { copy_link, enter, lines_on, open_finished, open_showing, save, tilts }
-import ./png
 import ./rules/design { Design }
-import ./rules/helpers as samples { fully_worded }
+import ./rules/helpers { fully_worded }
+import ./testing/pdf_reader { number_after, object_at, page_entries, page_of }
+import ./testing/png
+import ./testing/tabs { copy_link, enter, lines_on, open_finished, open_showing, save, tilts }
 
 with test_tabs
 

@@ -1,5 +1,5 @@
 import test_tabs { BrowserTab, css }
-import ./helpers { census_of, open_finished, place_of, point_at, press_at, tilts }
+import ./testing/tabs { census_of, open_finished, place_of, point_at, press_at, tilts }
 
 with test_tabs
 

@@ -1,12 +1,12 @@
 // These open a saved jar or lid label, and measure what's in it.
 import test_tabs { BrowserTab, TestFile }
-import ./helpers { enter, lines_on, open_finished, open_showing, save, show }
-import ./ink { Inked, Magnifier, columns_in, height_of, inked_in, millimeters }
-import ./marks { comb_of, expect_marks }
-import ./png { Image }
 import ./rules/design { Design }
-import ./rules/helpers as samples { fully_worded }
+import ./rules/helpers { fully_worded }
 import ./rules/point { Point }
+import ./testing/ink { Inked, Magnifier, columns_in, height_of, inked_in, millimeters }
+import ./testing/marks { comb_of, expect_marks }
+import ./testing/png { Image }
+import ./testing/tabs { enter, lines_on, open_finished, open_showing, save, show }
 
 with test_tabs
 

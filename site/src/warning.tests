@@ -1,7 +1,7 @@
 // The warning that an edit has replaced a saved design that wasn't showing.
 import test_tabs { BrowserTab, wait }
-import ./helpers { copy_link, open_finished, open_showing, point_at_brood, tilts, warnings }
 import ./rules/examples { Example }
+import ./testing/tabs { copy_link, open_finished, open_showing, point_at_brood, tilts, warnings }
 
 with test_tabs
 

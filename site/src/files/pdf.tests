@@ -1,4 +1,4 @@
-import ./reading { Page, page_of }
+import ../testing/pdf_reader { Page, page_of }
 
 fn printed(paper: Paper, cut: Cut) -> Page {
   page_of(sheet(paper, cut, Packed { width: 1, height: 1, colors: [10, 13], opacities: [255] }))

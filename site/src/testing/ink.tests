@@ -1,9 +1,9 @@
 // Finds the comb and each line of lettering in a saved label whose backdrop is clear. Lengths are
 // in dots, and an area leaves out its right and bottom edges.
 import test_tabs { TestColor }
+import ../rules/layout { Area }
+import ../rules/point { Point }
 import ./png { Image }
-import ./rules/layout { Area }
-import ./rules/point { Point }
 
 pub fn millimeters(dots: Int) -> F64 { F64(dots) * 25.4 / 600.0 }
 

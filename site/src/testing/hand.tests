@@ -1,7 +1,7 @@
 // A mouse or a finger on the picture. Places here are in pixels from the top left of the space that
 // the picture is in, which stays put when a label changes its shape.
 import test_tabs { BrowserTab, css, open_blank_tab }
-import ./helpers { let_it_paint }
+import ./tabs { let_it_paint }
 
 pub type Pointer = mouse | finger
 pub data Pixel { x: F64, y: F64 }

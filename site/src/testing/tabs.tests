@@ -1,14 +1,14 @@
 // What the page tests share. Places in the picture are in millimeters from the middle of the comb.
 import json
 import test_tabs { BrowserTab, TestColor, TestFile, css, open_blank_tab, wait }
-import ./bees { Bees }
+import ../bees { Bees }
+import ../rules/builder { Built }
+import ../rules/design { Design }
+import ../rules/link
+import ../rules/outline { Outline }
+import ../rules/plan { Plan }
+import ../rules/point { Point }
 import ./png { Image }
-import ./rules/builder { Built }
-import ./rules/design { Design }
-import ./rules/link
-import ./rules/outline { Outline }
-import ./rules/plan { Plan }
-import ./rules/point { Point }
 
 // With no cells to paint, each step is quick.
 pub data IdleBees {}

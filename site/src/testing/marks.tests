@@ -1,12 +1,12 @@
 // Reads the overlay back from a picture, whether that's the canvas or a saved file. Each reader is
 // given `color_of`, which says what color the picture has at a place in the comb.
 import test_tabs { TestColor }
-import ./rules/cell { Cell }
-import ./rules/comb { Comb }
-import ./rules/design { Design }
-import ./rules/helpers { built_from }
-import ./rules/point { Point }
-import ./rules/polygon
+import ../rules/cell { Cell }
+import ../rules/comb { Comb }
+import ../rules/design { Design }
+import ../rules/helpers { built_from }
+import ../rules/point { Point }
+import ../rules/polygon
 
 pub const teal = TestColor { r: 15, g: 127, b: 140, a: 255 }
 pub const plum = TestColor { r: 142, g: 42, b: 110, a: 255 }
