@@ -1,12 +1,14 @@
 import test_tabs { css }
-import ./testing/tabs { census_of, color_at, let_it_paint, open_finished, tilts }
+import ./rules/point { Point }
+import ./testing/magnifier { on_canvas }
+import ./testing/tabs { census_of, let_it_paint, open_finished, tilts }
 
 with test_tabs
 
 test "the page shows a bright comb on a dark ground" {
   tab = open_finished()
-  expect color_at(tab, -31.0, -19.0).r > 230
-  expect color_at(tab, -72.0, -72.0).r < 50
+  expect on_canvas(tab).color_at(Point(-3100, -1900)).r > 230
+  expect on_canvas(tab).color_at(Point(-7200, -7200)).r < 50
 }
 
 test "an example replaces the comb, keeps the label, and can be undone" {

@@ -1,5 +1,7 @@
 import test_tabs { BrowserTab, css, role }
-import ./testing/tabs { census_of, color_at, let_it_paint, open_finished, tilts }
+import ./rules/point { Point }
+import ./testing/magnifier { on_canvas }
+import ./testing/tabs { census_of, let_it_paint, open_finished, tilts }
 
 // These can't fit the walls together if there are just four starts.
 data ClumsyBees {}
@@ -17,14 +19,14 @@ const apology = "This comb's walls don't fit together. Move a start a little, or
 fn expect_comb(tab: BrowserTab) {
   let_it_paint()
   expect not tab.is_visible(apology) and tab.is_enabled("Save picture")
-  expect color_at(tab, -31.0, -19.0).r > 230
+  expect on_canvas(tab).color_at(Point(-3100, -1900)).r > 230
   expect census_of(tab).sum() > 300
 }
 
 fn expect_no_comb(tab: BrowserTab) {
   let_it_paint()
   expect tab.is_visible(role(:alert, apology)) and tab.is_disabled("Save picture")
-  expect color_at(tab, -31.0, -19.0).r < 100
+  expect on_canvas(tab).color_at(Point(-3100, -1900)).r < 100
   expect tab.texts(css(".census dd")) == ["–", "–", "–", "–"]
   expect tilts(tab).size == 4 and tab.count(css(".starts .warning")) == 0
 }

@@ -1,12 +1,17 @@
 import test_tabs { BrowserTab, TestFile }
-import ./testing/tabs { color_at, let_it_paint, open_finished, place_of, save }
+import ./rules/point { Point }
+import ./testing/magnifier { on_canvas }
+import ./testing/tabs { let_it_paint, open_finished, place_of, save }
 
 with test_tabs
 
 // How many of the whole millimeters along a stretch of the name's line have bright ink on them.
 fn inked(tab: BrowserTab, from: Int, to: Int) -> Int {
   let_it_paint()
-  List.filled_by(to - from, i => color_at(tab, F64(from + i), 83.0)).count(color => color.r > 150)
+  canvas = on_canvas(tab)
+  List
+    .filled_by(to - from, i => canvas.color_at(Point(100 * (from + i), 8300)))
+    .count(color => color.r > 150)
 }
 
 test "a name is lettered under the comb, and a long one still fits" {
@@ -29,10 +34,11 @@ test "the backdrop can be paper, or clear around a solid comb" {
   tab = open_finished()
   tab.click("Paper")
   let_it_paint()
-  expect color_at(tab, -70.0, -70.0).g > 220
+  expect on_canvas(tab).color_at(Point(-7000, -7000)).g > 220
   tab.click("Clear")
   let_it_paint()
-  expect color_at(tab, -58.0, 0.0).a == 0 and color_at(tab, -54.0, 0.0).a == 255
+  expect on_canvas(tab).color_at(Point(-5800, 0)).a == 0
+    and on_canvas(tab).color_at(Point(-5400, 0)).a == 255
 }
 
 // A PNG's header has its width and its height.

@@ -2,10 +2,9 @@
 import codec
 import test_tabs { BrowserTab, TestColor, css, open_tab, wait }
 import ./rules/examples { Example }
+import ./testing/magnifier { on_canvas }
 import ./testing/marks { Gold, comb_of, expect_marks, gold_on, navy, plum, shade_of, teal }
-import ./testing/tabs {
-  census_of, color_on_canvas, copy_link, let_it_paint, open_finished, pixels_per_unit, save, tilts,
-}
+import ./testing/tabs { census_of, copy_link, let_it_paint, open_finished, save, tilts }
 
 with test_tabs
 
@@ -34,10 +33,10 @@ fn swatches_of(tab: BrowserTab) -> List<TestColor> {
 // The numbers of pale and amber marks on the canvas. It's slow to read, so this skips the hexagons.
 fn gold_shown(tab: BrowserTab, example: Example, round: Size = 10) -> (Int, Int) {
   let_it_paint()
-  scale = pixels_per_unit(tab)
+  canvas = on_canvas(tab)
   marks = comb_of(example.design(), round).whole
     .filter(cell => cell.corners.size != 6)
-    .map(cell => gold_on(cell, at => color_on_canvas(tab, scale, at)))
+    .map(cell => gold_on(cell, canvas))
   (marks.count(mark => mark == :pale), marks.count(mark => mark == :amber))
 }
 
@@ -65,8 +64,7 @@ test "the style stays through an example, and is undone as a step of its own" {
   expect style_of(tab) == "Gold" and gold_shown(tab, :two_halves) == (5, 6)
   tab.click("Undo")
   expect style_of(tab) == "Numbered" and gold_shown(tab, :two_halves) == (0, 0)
-  scale = pixels_per_unit(tab)
-  expect_marks(comb_of(Example.two_halves.design()), at => color_on_canvas(tab, scale, at))
+  expect_marks(comb_of(Example.two_halves.design()), on_canvas(tab))
   tab.click("Redo")
   expect style_of(tab) == "Gold" and tilts(tab) == ["-10°", "10°"]
 }

@@ -1,26 +1,26 @@
-import test_tabs { BrowserTab, TestColor, css }
+import test_tabs { BrowserTab, css }
 import ./rules/cell { Cell }
 import ./rules/comb { Comb }
 import ./rules/design { Design }
 import ./rules/examples { Example }
 import ./rules/link
 import ./rules/plan { Plan, Spot, Start }
+import ./rules/point { Point }
 import ./rules/polygon
+import ./testing/magnifier { on_canvas }
 import ./testing/marks {
   comb_of, expect_marks, mark_on, navy, neighbor_counts, numeral_in, plum, teal,
 }
-import ./testing/tabs {
-  census_of, color_at, color_on_canvas, let_it_paint, open_finished, pixels_per_unit,
-}
+import ./testing/tabs { census_of, let_it_paint, open_finished }
 
 with test_tabs
 
 fn first_comb() -> Comb { comb_of(Example.three_ways.design()) }
 
-// The color just to the left of where a cell's numeral would be.
-fn color_in(tab: BrowserTab, cell: Cell) -> TestColor {
+// It's just to the left of where the cell's numeral would be.
+fn beside_numeral(cell: Cell) -> Point {
   middle = polygon.centroid(cell.corners)
-  color_at(tab, F64(middle.x - 160) / 100.0, F64(middle.y) / 100.0)
+  Point(middle.x - 160, middle.y)
 }
 
 fn expect_overlay(tab: BrowserTab, comb: Comb) {
@@ -33,8 +33,7 @@ fn expect_overlay(tab: BrowserTab, comb: Comb) {
     counts.count(n => n < 5 or n > 7),
   ]
 
-  scale = pixels_per_unit(tab)
-  expect_marks(comb, at => color_on_canvas(tab, scale, at))
+  expect_marks(comb, on_canvas(tab))
 }
 
 test "the overlay and the census both follow each cell's number of neighbors" {
@@ -97,9 +96,9 @@ test "they follow the rounds of relaxing, and there are no marks before the patc
 
   tab.type("Progress", "449")
   let_it_paint()
-  scale = pixels_per_unit(tab)
+  canvas = on_canvas(tab)
   for cell in comb_of(ill_matched, 0).whole.filter(cell => cell.corners.size != 6) {
-    expect mark_on(cell, at => color_on_canvas(tab, scale, at)) is none
+    expect mark_on(cell, canvas) is none
   }
 }
 
@@ -111,11 +110,11 @@ test "a rarer shape has its own color, and its own numeral" {
   tab.type("Progress", "450")
   let_it_paint()
   comb = comb_of(ill_matched, 0)
-  (counts, scale) = (neighbor_counts(comb), pixels_per_unit(tab))
+  (counts, canvas) = (neighbor_counts(comb), on_canvas(tab))
   for sides in [4, 8, 9] {
     cell = comb.whole[counts.find(sides) else panic("there's no such cell")]
-    expect mark_on(cell, at => color_on_canvas(tab, scale, at)) == navy
-    expect numeral_in(cell, at => color_on_canvas(tab, scale, at)) == sides
+    expect mark_on(cell, canvas) == navy
+    expect numeral_in(cell, canvas) == sides
   }
 }
 
@@ -124,7 +123,9 @@ test "an odd cell that the outline cuts isn't marked" {
   comb = first_comb()
   cut = comb.cut.filter(cell => cell.corners.size != 6 and comb.contains(cell.center))
   expect not cut.is_empty()
-  for cell in cut { expect not [teal, plum, navy].has(color_in(tab, cell)) }
+  for cell in cut {
+    expect not [teal, plum, navy].has(on_canvas(tab).color_at(beside_numeral(cell)))
+  }
 }
 
 test "without the overlay the odd cells are golden too, and are still counted" {
@@ -134,7 +135,7 @@ test "without the overlay the odd cells are golden too, and are still counted" {
   let_it_paint()
   expect census_of(tab) == before
   for cell in first_comb().whole.filter(cell => cell.corners.size != 6) {
-    color = color_in(tab, cell)
+    color = on_canvas(tab).color_at(beside_numeral(cell))
     expect color.r > color.g > color.b
   }
 }
@@ -142,15 +143,14 @@ test "without the overlay the odd cells are golden too, and are still counted" {
 test "the meeting lines are traced only when they're asked for" {
   tab = open_finished()
   walls = first_comb().meeting_walls.filter(wall => wall.from.is_within(3500))
-  middles =
-    walls.map(wall => (F64(wall.from.x + wall.to.x) / 200.0, F64(wall.from.y + wall.to.y) / 200.0))
+  middles = walls.map(wall => Point((wall.from.x + wall.to.x) / 2, (wall.from.y + wall.to.y) / 2))
   expect middles.size > 20
   tab.click("Mark the odd cells")
   let_it_paint()
-  expect middles.all(((x, y)) => color_at(tab, x, y).b < 180)
+  expect middles.all(at => on_canvas(tab).color_at(at).b < 180)
   tab.click("Trace the meeting lines")
   let_it_paint()
-  expect middles.all(((x, y)) => color_at(tab, x, y).b > 200)
+  expect middles.all(at => on_canvas(tab).color_at(at).b > 200)
 }
 
 // In any typeface, a 5 has a bowl at its lower right, where a 7 has nothing.
@@ -161,7 +161,7 @@ test "the fives and the sevens have their own numerals" {
   for cell in first_comb().whole.filter(cell => cell.corners.size is 5 | 7) {
     middle = polygon.centroid(cell.corners)
     has_bowl = [55, 75, 95].any(
-      right => color_at(tab, F64(middle.x + right) / 100.0, F64(middle.y + 50) / 100.0).g > 200
+      right => on_canvas(tab).color_at(Point(middle.x + right, middle.y + 50)).g > 200
     )
     expect has_bowl == (cell.corners.size == 5)
   }

@@ -1,6 +1,8 @@
 import test_tabs { BrowserTab, css }
+import ./rules/point { Point }
+import ./testing/magnifier { on_canvas }
 import ./testing/tabs {
-  census_of, color_at, let_it_paint, open_finished, pixel_of, place_of, point_at, press_at, tilts,
+  census_of, let_it_paint, open_finished, pixel_of, place_of, point_at, press_at, tilts,
 }
 
 with test_tabs
@@ -75,14 +77,14 @@ test "the brood follows the nest's pin" {
   point_at(tab, -31.0, -15.0)
   tab.pointer_up()
   let_it_paint()
-  expect color_at(tab, -31.0, -19.0).g < 130
+  expect on_canvas(tab).color_at(Point(-3100, -1900)).g < 130
 
   // Where the nest was, the cells look just as they would in a comb of nothing but honey.
-  left_behind = color_at(tab, 3.0, 33.0)
+  left_behind = on_canvas(tab).color_at(Point(300, 3300))
   tab.type("Brood", "0")
   tab.type("Pollen", "0")
   let_it_paint()
-  expect color_at(tab, 3.0, 33.0) == left_behind
+  expect on_canvas(tab).color_at(Point(300, 3300)) == left_behind
 }
 
 test "Escape puts a dragged pin back, and it stays there" {

@@ -1,5 +1,7 @@
 import test_tabs { BrowserTab, TestColor, css, open_tab, wait }
-import ./testing/tabs { census_of, color_at, let_it_paint, open_finished, press_at, tilts }
+import ./rules/point { Point }
+import ./testing/magnifier { on_canvas }
+import ./testing/tabs { census_of, let_it_paint, open_finished, press_at, tilts }
 
 with test_tabs
 
@@ -32,37 +34,42 @@ test "cells appear at the starts first, and aren't counted until the patches hav
   tab = open_finished()
   finished = census_of(tab)
   scrub(tab, 0)
-  expect color_at(tab, -31.0, -19.0).r < 100
+  expect on_canvas(tab).color_at(Point(-3100, -1900)).r < 100
   scrub(tab, 120)
-  for (x, y) in [(-31.0, -19.0), (30.0, -25.0), (3.0, 33.0)] { expect color_at(tab, x, y).r > 230 }
-  expect color_at(tab, -45.0, 28.0).r < 100
+  for start in [Point(-3100, -1900), Point(3000, -2500), Point(300, 3300)] {
+    expect on_canvas(tab).color_at(start).r > 230
+  }
+
+  expect on_canvas(tab).color_at(Point(-4500, 2800)).r < 100
   expect tab.texts(css(".census dd")) == ["–", "–", "–", "–"]
   scrub(tab, 650)
   expect census_of(tab) == finished
 }
 
 // The colors at each millimeter of a line that runs 14 mm to the right.
-fn strip(tab: BrowserTab, x: F64, y: F64) -> List<TestColor> {
-  List.filled_by(14, i => color_at(tab, x + F64(i), y))
+fn strip(tab: BrowserTab, x: Int, y: Int) -> List<TestColor> {
+  canvas = on_canvas(tab)
+  List.filled_by(14, i => canvas.color_at(Point(x + 100 * i, y)))
 }
 
 test "relaxing moves the walls on a meeting line, and leaves those in a patch alone" {
   tab = open_finished()
   scrub(tab, 450)
-  (on_line, in_patch) = (strip(tab, -6.0, -22.0), strip(tab, -45.0, -19.0))
+  (on_line, in_patch) = (strip(tab, -600, -2200), strip(tab, -4500, -1900))
   scrub(tab, 650)
-  expect strip(tab, -6.0, -22.0) != on_line
-  expect strip(tab, -45.0, -19.0) == in_patch
+  expect strip(tab, -600, -2200) != on_line
+  expect strip(tab, -4500, -1900) == in_patch
 }
 
 test "the nest is filled before the honey" {
   tab = open_finished()
-  filled = (color_at(tab, 3.0, 33.0), color_at(tab, 30.0, -25.0))
+  (canvas, in_nest, in_honey) = (on_canvas(tab), Point(300, 3300), Point(3000, -2500))
+  filled = (canvas.color_at(in_nest), canvas.color_at(in_honey))
   scrub(tab, 650)
-  empty = (color_at(tab, 3.0, 33.0), color_at(tab, 30.0, -25.0))
+  empty = (canvas.color_at(in_nest), canvas.color_at(in_honey))
   expect empty.0 != filled.0 and empty.1 != filled.1
   scrub(tab, 780)
-  expect (color_at(tab, 3.0, 33.0), color_at(tab, 30.0, -25.0)) == (filled.0, empty.1)
+  expect (canvas.color_at(in_nest), canvas.color_at(in_honey)) == (filled.0, empty.1)
 }
 
 test "with the pins hidden, a click on the comb adds nothing" {

@@ -2,9 +2,10 @@
 import test_tabs { BrowserTab, css }
 import ./rules/examples { Example }
 import ./rules/point { Point }
+import ./testing/magnifier { Magnifier, on_file }
 import ./testing/marks { comb_of, expect_marks, mark_on, neighbor_counts, numeral_in }
-import ./testing/png { Image }
-import ./testing/tabs { color_in, let_it_paint, open_finished, save }
+import ./testing/png
+import ./testing/tabs { let_it_paint, open_finished, save }
 
 with test_tabs
 
@@ -17,7 +18,7 @@ fn open_sharp() -> BrowserTab {
 }
 
 // Saves the picture, and expects it to be just what's on the canvas, which has no pins.
-fn save_as_shown(tab: BrowserTab) -> Image {
+fn save_as_shown(tab: BrowserTab) -> Magnifier {
   let_it_paint()
   image = png.decode(save(tab).body)
   expect tab.attribute(css("canvas"), "width") == "{image.width}"
@@ -31,12 +32,13 @@ fn save_as_shown(tab: BrowserTab) -> Image {
     expect image.pixel(x, y) == tab.color_at(css("canvas"), left, top)
   }
 
-  image
+  on_file(image)
 }
 
 // How far the dark ink reaches to the left and to the right at some height, in millimeters.
-fn reach_of_ink(image: Image, y: Int) -> (Int, Int)? {
-  inked = List.filled_by(1500, i => 10 * i - 7500).filter(x => color_in(image, Point(x, y)).g < 130)
+fn reach_of_ink(picture: Magnifier, y: Int) -> (Int, Int)? {
+  inked =
+    List.filled_by(1500, i => 10 * i - 7500).filter(x => picture.color_at(Point(x, y)).g < 130)
   (-(try inked.first()) / 100, (try inked.last()) / 100)
 }
 
@@ -49,52 +51,50 @@ test "a saved label has the comb, the overlay, the lettering and the backdrop th
   for choice in ["Two halves", "Trace the meeting lines", "Paper"] { tab.click(choice) }
   tab.paste("Name", "MM")
   tab.paste("Small print", "M".repeat(20))
-  image = save_as_shown(tab)
+  picture = save_as_shown(tab)
   comb = comb_of(Example.two_halves.design())
-  expect_marks(comb, at => color_in(image, at))
+  expect_marks(comb, picture)
   for wall in comb.meeting_walls.filter(wall => wall.from.is_within(3000)) {
-    expect color_in(image, Point((wall.from.x + wall.to.x) / 2, (wall.from.y + wall.to.y) / 2)).b
+    expect picture.color_at(Point((wall.from.x + wall.to.x) / 2, (wall.from.y + wall.to.y) / 2)).b
       > 200
   }
 
   // There's paper in the corner and in the heart's notch, and comb in its lobe.
-  expect color_in(image, Point(-7000, -7000)).b > 170 and color_in(image, Point(0, -5800)).b > 120
-  expect color_in(image, Point(-3500, -4500)).b < 120
+  expect picture.color_at(Point(-7000, -7000)).b > 170 and picture.color_at(Point(0, -5800)).b > 120
+  expect picture.color_at(Point(-3500, -4500)).b < 120
 
   // An M is about nine tenths as wide as its type is tall, which is 12 mm and 5.2 mm here.
-  expect reach_of_ink(image, 7800) is some((8..=13, 8..=13))
-  expect reach_of_ink(image, 8900) is some((38..=53, 38..=53))
+  expect reach_of_ink(picture, 7800) is some((8..=13, 8..=13))
+  expect reach_of_ink(picture, 8900) is some((38..=53, 38..=53))
 }
 
 test "a picture that's saved before relaxing has that moment's cells, each with its numeral" {
   set_time_limit(240s)
   tab = open_sharp()
   tab.type("Progress", "450")
-  image = save_as_shown(tab)
+  picture = save_as_shown(tab)
   comb = comb_of(Example.three_ways.design(), 0)
-  expect_marks(comb, at => color_in(image, at))
+  expect_marks(comb, picture)
   for i, neighbors in neighbor_counts(comb) {
-    if neighbors != 6 {
-      expect numeral_in(comb.whole[i], at => color_in(image, at)) == neighbors
-    }
+    if neighbors != 6 { expect numeral_in(comb.whole[i], picture) == neighbors }
   }
 
   // The backdrop is dark, and the nest has no brood yet.
-  expect color_in(image, Point(-7200, -7200)).r < 50 and color_in(image, Point(300, 3300)).r > 230
+  expect picture.color_at(Point(-7200, -7200)).r < 50 and picture.color_at(Point(300, 3300)).r > 230
 }
 
 test "a picture can be saved with no overlay, on a clear backdrop" {
   set_time_limit(240s)
   tab = open_sharp()
   for choice in ["Mark the odd cells", "Clear"] { tab.click(choice) }
-  image = save_as_shown(tab)
+  picture = save_as_shown(tab)
   for cell in comb_of(Example.three_ways.design()).whole {
-    expect mark_on(cell, at => color_in(image, at)) is none
-    expect color_in(image, cell.center).a == 255
+    expect mark_on(cell, picture) is none
+    expect picture.color_at(cell.center).a == 255
   }
 
-  expect color_in(image, Point(-5800, 0)).a == 0 and color_in(image, Point(7500, 7500)).a == 0
+  expect picture.color_at(Point(-5800, 0)).a == 0 and picture.color_at(Point(7500, 7500)).a == 0
 
   // The brood is dark, and the honey is bright.
-  expect color_in(image, Point(0, 1500)).r < 190 and color_in(image, Point(-3100, -1900)).r > 230
+  expect picture.color_at(Point(0, 1500)).r < 190 and picture.color_at(Point(-3100, -1900)).r > 230
 }

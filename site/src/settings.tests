@@ -1,20 +1,22 @@
 import test_tabs { BrowserTab, css }
-import ./testing/tabs { census_of, color_at, let_it_paint, open_finished }
+import ./rules/point { Point }
+import ./testing/magnifier { on_canvas }
+import ./testing/tabs { census_of, let_it_paint, open_finished }
 
 with test_tabs
 
-fn is_comb_at(tab: BrowserTab, x: F64, y: F64) -> Bool {
+fn is_comb_at(tab: BrowserTab, x: Int, y: Int) -> Bool {
   let_it_paint()
 
   // A wall could lie across one of these places, but not both.
-  color_at(tab, x, y).r > 190 or color_at(tab, x + 1.5, y + 1.0).r > 190
+  [Point(x, y), Point(x + 150, y + 100)].any(at => on_canvas(tab).color_at(at).r > 190)
 }
 
 test "the comb is cut to the outline that's chosen" {
   tab = open_finished()
-  expect is_comb_at(tab, -4.0, -57.0) and not is_comb_at(tab, -42.0, -50.0)
+  expect is_comb_at(tab, -400, -5700) and not is_comb_at(tab, -4200, -5000)
   tab.click("Heart")
-  expect not is_comb_at(tab, -4.0, -57.0) and is_comb_at(tab, -42.0, -50.0)
+  expect not is_comb_at(tab, -400, -5700) and is_comb_at(tab, -4200, -5000)
   expect tab.texts(css(".outlines [aria-pressed=true]")) == ["Heart"]
 }
 
@@ -50,7 +52,7 @@ test "a cell in the nest is dark with brood, orange with pollen and golden with 
     tab.type("Brood", brood)
     tab.type("Pollen", pollen)
     let_it_paint()
-    color = color_at(tab, 3.0, 33.0)
+    color = on_canvas(tab).color_at(Point(300, 3300))
     expect (color.r < 170) == (brood == "60")
     greens.push(color.g)
   }
@@ -58,7 +60,7 @@ test "a cell in the nest is dark with brood, orange with pollen and golden with 
   expect greens[0] < greens[1] < greens[2]
   tab.click("Heather")
   let_it_paint()
-  expect color_at(tab, 3.0, 33.0).g < greens[2] - 20
+  expect on_canvas(tab).color_at(Point(300, 3300)).g < greens[2] - 20
 }
 
 test "Undo and Redo go a step at a time, and a choice that's made twice is one step" {

@@ -3,7 +3,8 @@ import test_tabs { BrowserTab, TestFile }
 import ./rules/design { Design }
 import ./rules/helpers { fully_worded }
 import ./rules/point { Point }
-import ./testing/ink { Inked, Magnifier, columns_in, height_of, inked_in, millimeters }
+import ./testing/ink { Inked, columns_in, height_of, inked_in, millimeters }
+import ./testing/magnifier { Magnifier }
 import ./testing/marks { comb_of, expect_marks }
 import ./testing/png { Image }
 import ./testing/tabs { enter, lines_on, open_finished, open_showing, save, show }
@@ -145,17 +146,17 @@ test "a saved label has the whole comb at an even scale, with the moment and mar
   comb = inked_in(image).comb
   scale = F64(comb.right - comb.left) / 11_350.0
   expect (F64(comb.bottom - comb.top) / scale).is_near(12_980.0, 40.0)
-  color_of = Magnifier {
-    image,
+  label = Magnifier {
+    source: :file(image),
     x: F64(comb.left + comb.right) / 2.0,
     y: F64(comb.top + comb.bottom) / 2.0,
     scale,
   }
 
-  expect_marks(comb_of(fully_worded(), 0), at => color_of.at(at))
+  expect_marks(comb_of(fully_worded(), 0), label)
 
   // The nest has no brood yet.
-  expect color_of.at(Point(300, 3300)).r > 230
+  expect label.color_at(Point(300, 3300)).r > 230
 }
 
 test "a size that's typed just before Save picture is the size that's saved" {

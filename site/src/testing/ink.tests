@@ -1,8 +1,6 @@
 // Finds the comb and each line of lettering in a saved label whose backdrop is clear. Lengths are
 // in dots, and an area leaves out its right and bottom edges.
-import test_tabs { TestColor }
 import ../rules/layout { Area }
-import ../rules/point { Point }
 import ./png { Image }
 
 pub fn millimeters(dots: Int) -> F64 { F64(dots) * 25.4 / 600.0 }
@@ -72,15 +70,4 @@ pub fn height_of(image: Image, letter: Area) -> F64 {
   })
 
   millimeters(solid[solid.size - 1].1 - solid[0].0)
-}
-
-// Reads a picture at places in its comb, whose middle is at (x, y). `scale` is in dots to
-// one of the comb's units.
-pub data Magnifier { image: Image, x: F64, y: F64, scale: F64 }
-
-pub fn Magnifier.at(self, point: Point) -> TestColor {
-  @image.pixel(
-    (@x + F64(point.x) * @scale).to_int_clamped(),
-    (@y + F64(point.y) * @scale).to_int_clamped(),
-  )
 }

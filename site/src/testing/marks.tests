@@ -1,5 +1,4 @@
-// Reads the overlay back from a picture, whether that's the canvas or a saved file. Each reader is
-// given `color_of`, which says what color the picture has at a place in the comb.
+// Reads the overlay back from a picture, whether that's the canvas or a saved file.
 import test_tabs { TestColor }
 import ../rules/cell { Cell }
 import ../rules/comb { Comb }
@@ -7,6 +6,7 @@ import ../rules/design { Design }
 import ../rules/helpers { built_from }
 import ../rules/point { Point }
 import ../rules/polygon
+import ./magnifier { Magnifier }
 
 pub const teal = TestColor { r: 15, g: 127, b: 140, a: 255 }
 pub const plum = TestColor { r: 142, g: 42, b: 110, a: 255 }
@@ -34,18 +34,18 @@ table mark_for(neighbors: Int) -> TestColor? {
 }
 
 // The color of a cell's mark, if it has one. That's read beside the numeral.
-pub fn mark_on(cell: Cell, color_of: fn(Point) -> TestColor) -> TestColor? {
+pub fn mark_on(cell: Cell, picture: Magnifier) -> TestColor? {
   middle = polygon.centroid(cell.corners)
   corner =
     cell.corners.max_by(each => (each.x - middle.x).abs()) else panic("a cell has no corners")
-  color = color_of(Point((middle.x + 2 * corner.x) / 3, (middle.y + 2 * corner.y) / 3))
+  color = picture.color_at(Point((middle.x + 2 * corner.x) / 3, (middle.y + 2 * corner.y) / 3))
   if [teal, plum, navy].has(color) { color } else { none }
 }
 
-pub fn expect_marks(comb: Comb, color_of: fn(Point) -> TestColor) {
+pub fn expect_marks(comb: Comb, picture: Magnifier) {
   counts = neighbor_counts(comb)
   expect counts.count(n => n != 6) > 5
-  for i, cell in comb.whole { expect mark_on(cell, color_of) == mark_for(counts[i]) }
+  for i, cell in comb.whole { expect mark_on(cell, picture) == mark_for(counts[i]) }
 }
 
 pub type Gold = pale | amber | treacle
@@ -70,9 +70,9 @@ pub fn shade_of(color: TestColor) -> Gold? {
 
 // The shade of a cell's gold mark, if it has one. A mark is known by its bright edge, though the
 // comb's rim may hide a side or two. Its middle has to be all of one shade, so it has no numeral.
-pub fn gold_on(cell: Cell, color_of: fn(Point) -> TestColor) -> Gold? {
+pub fn gold_on(cell: Cell, picture: Magnifier) -> Gold? {
   edged = cell.sides.count(
-    side => gilt == color_of(
+    side => gilt == picture.color_at(
       Point(
         (87 * (side.from.x + side.to.x) + 26 * cell.center.x) / 200,
         (87 * (side.from.y + side.to.y) + 26 * cell.center.y) / 200,
@@ -82,11 +82,11 @@ pub fn gold_on(cell: Cell, color_of: fn(Point) -> TestColor) -> Gold? {
 
   if edged == 0 { return none }
   expect edged >= cell.sides.size - 2
-  shade = shade_of(color_of(cell.center)) else panic("a mark isn't any shade of gold")
+  shade = shade_of(picture.color_at(cell.center)) else panic("a mark isn't any shade of gold")
   pitch = cell.site.width / 25
   for y in -3..=3 {
     for x in -3..=3 {
-      expect shade_of(color_of(Point(cell.center.x + x * pitch, cell.center.y + y * pitch)))
+      expect shade_of(picture.color_at(Point(cell.center.x + x * pitch, cell.center.y + y * pitch)))
         == shade
     }
   }
@@ -95,16 +95,16 @@ pub fn gold_on(cell: Cell, color_of: fn(Point) -> TestColor) -> Gold? {
 }
 
 // Returns the numbers of pale, amber and treacle marks.
-pub fn expect_gold(comb: Comb, color_of: fn(Point) -> TestColor) -> List<Int> {
-  marks = comb.whole.map(cell => gold_on(cell, color_of))
+pub fn expect_gold(comb: Comb, picture: Magnifier) -> List<Int> {
+  marks = comb.whole.map(cell => gold_on(cell, picture))
   expect marks == neighbor_counts(comb).map(count => gold_for(count))
   Gold.all.map(shade => Int(marks.count(mark => mark == shade)))
 }
 
 // The numeral in a marked cell. It's told by its loops and a stroke or two, so any bold sans-serif
 // typeface will do. The picture has to be some 2,000 pixels wide.
-pub fn numeral_in(cell: Cell, color_of: fn(Point) -> TestColor) -> Int? {
-  ink = ink_in(cell, color_of)
+pub fn numeral_in(cell: Cell, picture: Magnifier) -> Int? {
+  ink = ink_in(cell, picture)
   (left, right) = (try ink.map(dot => dot.0).min(), try ink.map(dot => dot.0).max())
   (top, bottom) = (try ink.map(dot => dot.1).min(), try ink.map(dot => dot.1).max())
   (width, height) = (right - left, bottom - top)
@@ -123,7 +123,7 @@ pub fn numeral_in(cell: Cell, color_of: fn(Point) -> TestColor) -> Int? {
 const columns = 8
 const rows = 9
 
-fn ink_in(cell: Cell, color_of: fn(Point) -> TestColor) -> List<(Int, Int)> {
+fn ink_in(cell: Cell, picture: Magnifier) -> List<(Int, Int)> {
   middle = polygon.centroid(cell.corners)
   pitch = 7 + cell.site.width / 70
   var ink = List<(Int, Int)>()
@@ -134,7 +134,7 @@ fn ink_in(cell: Cell, color_of: fn(Point) -> TestColor) -> List<(Int, Int)> {
       is_clear = [(-30, 0), (30, 0), (0, -30), (0, 30)].all(
         ((right, down)) => cell.contains(Point(at.x + right, at.y + down))
       )
-      if is_clear and color_of(at).g > 180 { ink.push((x, y)) }
+      if is_clear and picture.color_at(at).g > 180 { ink.push((x, y)) }
     }
   }
 

@@ -1,14 +1,12 @@
 // What the page tests share. Places in the picture are in millimeters from the middle of the comb.
 import json
-import test_tabs { BrowserTab, TestColor, TestFile, css, open_blank_tab, wait }
+import test_tabs { BrowserTab, TestFile, css, open_blank_tab, wait }
 import ../bees { Bees }
 import ../rules/builder { Built }
 import ../rules/design { Design }
 import ../rules/link
 import ../rules/outline { Outline }
 import ../rules/plan { Plan }
-import ../rules/point { Point }
-import ./png { Image }
 
 // With no cells to paint, each step is quick.
 pub data IdleBees {}
@@ -44,24 +42,6 @@ pub fn let_it_paint() { wait(100ms) }
 pub fn pixel_of(tab: BrowserTab, x: F64, y: F64) -> (F64, F64) {
   scale = tab.bounding_box(css("canvas")).width / 152.0
   ((x + 76.0) * scale, (y + 76.0) * scale)
-}
-
-pub fn color_at(tab: BrowserTab, x: F64, y: F64) -> TestColor {
-  (left, top) = pixel_of(tab, x, y)
-  tab.color_at(css("canvas"), left, top)
-}
-
-// The canvas's color at a place in the comb's own units. `scale` is what `pixels_per_unit` gave,
-// which is too slow to ask for each time.
-pub fn color_on_canvas(tab: BrowserTab, scale: F64, at: Point) -> TestColor {
-  tab.color_at(css("canvas"), F64(at.x + 7600) * scale, F64(at.y + 7600) * scale)
-}
-
-pub fn pixels_per_unit(tab: BrowserTab) -> F64 { tab.bounding_box(css("canvas")).width / 15_200.0 }
-
-// A saved picture's color at a place in the comb's own units.
-pub fn color_in(image: Image, at: Point) -> TestColor {
-  image.pixel((at.x + 7600) * image.width / 15_200, (at.y + 7600) * image.width / 15_200)
 }
 
 // The numbers of cells with five, seven, six and other numbers of sides.
