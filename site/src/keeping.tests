@@ -1,5 +1,6 @@
 import test_tabs
-import ./testing/tabs { census_of, copy_link, open_finished, point_at, press_at, tilts }
+import ./testing/hand { mouse_on }
+import ./testing/tabs { census_of, copy_link, open_finished, tilts }
 
 with test_tabs
 
@@ -88,10 +89,11 @@ test "a drag that's canceled on a link's comb leaves one's own design saved" {
   link = copy_link(tab)
   tab.click("Two halves")
   tab.visit(link)
-  press_at(tab, -31.0, -19.0)
-  point_at(tab, -10.0, 5.0)
+  hand = mouse_on(tab)
+  hand.press(hand.over(-31.0, -19.0))
+  hand.move_to(hand.over(-10.0, 5.0))
   tab.press("escape")
-  tab.pointer_up()
+  hand.let_go()
   expect tab.address() == link
   tab.visit("/")
   expect tilts(tab) == ["-10°", "10°"]

@@ -102,17 +102,14 @@ test "a drag of any knob, however short, is one edit and adds no start, though a
     middle = hand.middle_of(knob)
     for distance in [4.0, 12.0, 30.0] {
       shift = if edge > 0.0 { -distance } else { distance }
-      hand.press(middle.plus(edge, 0.0))
-      hand.move_to(middle.plus(edge + shift, 0.0))
-      hand.let_go()
+      hand.drag(middle.plus(edge, 0.0), middle.plus(edge + shift, 0.0))
       expect tilts(hand.tab).size == 3 and hand.middle_of(knob) != middle
       hand.tab.click("Undo")
       expect_three_ways(hand.tab)
     }
   }
 
-  hand.press(hand.middle_of("Start 1").plus(0.0, 60.0))
-  hand.let_go()
+  hand.click(hand.middle_of("Start 1").plus(0.0, 60.0))
   expect tilts(hand.tab).size == 4
 }
 
@@ -131,9 +128,7 @@ test "on a label, a pin or the crown stays under the pointer, and a lever turns 
   show(hand.tab, Design { ..fully_worded(), format: each(:jar, :lid) })
   for knob in ["Start 1", "Start 3", "Brood nest"] {
     middle = hand.middle_of(knob)
-    hand.press(middle)
-    hand.move_to(middle.plus(24.0, -18.0))
-    hand.let_go()
+    hand.drag(middle, middle.plus(24.0, -18.0))
     expect hand.middle_of(knob).is_near(middle.plus(24.0, -18.0))
     hand.tab.click("Undo")
     expect_three_ways(hand.tab)
@@ -150,14 +145,12 @@ test "a click on a label's comb adds a start there, and one on its lettering add
   show(hand.tab, fully_worded())
   (label, middle) = (hand.tab.bounding_box(css(".easel")), hand.middle_of(css(".easel")))
   for (across, down) in [(0.72, 0.25), (0.72, 0.6), (0.5, 0.82)] {
-    hand.press(middle.plus((across - 0.5) * label.width, (down - 0.5) * label.height))
-    hand.let_go()
+    hand.click(middle.plus((across - 0.5) * label.width, (down - 0.5) * label.height))
   }
 
   expect_three_ways(hand.tab)
   on_comb = hand.middle_of("Start 1").plus(-20.0, 70.0)
-  hand.press(on_comb)
-  hand.let_go()
+  hand.click(on_comb)
   expect hand.middle_of("Start 4").is_near(on_comb)
 }
 
@@ -175,9 +168,7 @@ test "a start that's off the edge of a label can still be dragged, and nothing s
   middle = hand.middle_of("Start 2")
   expect middle.y - hand.middle_of(css(".easel")).y
     > hand.tab.bounding_box(css(".easel")).height / 2.0
-  hand.press(middle)
-  hand.move_to(middle.plus(30.0, -30.0))
-  hand.let_go()
+  hand.drag(middle, middle.plus(30.0, -30.0))
   expect hand.middle_of("Start 2").is_near(middle.plus(30.0, -30.0))
 }
 

@@ -7,9 +7,8 @@ import ./bees { Bees }
 import ./rules/design { Design, Line }
 import ./rules/examples { Example }
 import ./rules/link
-import ./testing/tabs {
-  IdleBees, open_finished, point_at, point_at_brood, press_at, saved_design, warnings,
-}
+import ./testing/hand { mouse_on }
+import ./testing/tabs { IdleBees, open_finished, point_at_brood, saved_design, warnings }
 
 with test_tabs, Bees = IdleBees {}
 
@@ -44,10 +43,11 @@ fn expect_nothing_lost(tab: BrowserTab, move: Move, new_name: Line, is_heard: Bo
       expect_way_back(tab, before, "Undo", "Redo")
     }
     :cancel_drag => {
-      press_at(tab, -31.0, -19.0)
-      point_at(tab, -10.0, 5.0)
+      hand = mouse_on(tab)
+      hand.press(hand.over(-31.0, -19.0))
+      hand.move_to(hand.over(-10.0, 5.0))
       tab.press("escape")
-      tab.pointer_up()
+      hand.let_go()
       expect saved_name(tab) == before
     }
     :undo | :redo => {

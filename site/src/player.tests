@@ -1,7 +1,8 @@
 import test_tabs { BrowserTab, TestColor, css, open_tab, wait }
 import ./rules/point { Point }
+import ./testing/hand { Hand }
 import ./testing/magnifier { on_canvas }
-import ./testing/tabs { census_of, let_it_paint, open_finished, press_at, tilts }
+import ./testing/tabs { census_of, let_it_paint, open_finished, tilts }
 
 with test_tabs
 
@@ -73,10 +74,9 @@ test "the nest is filled before the honey" {
 }
 
 test "with the pins hidden, a click on the comb adds nothing" {
-  tab = open_finished()
-  expect tab.is_visible("Start 1")
-  tab.click("Pins")
-  press_at(tab, -40.0, 22.0)
-  tab.pointer_up()
-  expect not tab.is_visible("Start 1") and tilts(tab).size == 3
+  hand = Hand(:mouse)
+  expect hand.tab.is_visible("Start 1")
+  hand.tab.click("Pins")
+  hand.click(hand.over(-40.0, 22.0))
+  expect not hand.tab.is_visible("Start 1") and tilts(hand.tab).size == 3
 }

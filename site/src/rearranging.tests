@@ -47,8 +47,7 @@ test "a pin that's nudged just after a height is typed stays where it was" {
 test "a click just after a height is typed adds the start that it would have added before" {
   hand = on_named_jar()
   at = hand.middle_of("Start 1").plus(40.0, 20.0)
-  hand.press(at)
-  hand.let_go()
+  hand.click(at)
   expected = saved_design(hand.tab).plan.starts[3].at
   hand.tab.click("Undo")
 

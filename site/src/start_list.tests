@@ -1,5 +1,6 @@
 import test_tabs { BrowserTab, css }
-import ./testing/tabs { census_of, open_finished, place_of, point_at, press_at, tilts }
+import ./testing/hand { mouse_on }
+import ./testing/tabs { census_of, open_finished, place_of, tilts }
 
 with test_tabs
 
@@ -68,10 +69,11 @@ test "a note goes as its pin is dragged in, leaves the picture in place, and com
   tab = open_patchwork_heart()
   tab.resize(each(1440, 390), 800)
   picture = tab.bounding_box(css("canvas"))
-  press_at(tab, -42.0, 40.0)
-  point_at(tab, -20.0, 15.0)
+  hand = mouse_on(tab)
+  hand.press(hand.over(-42.0, 40.0))
+  hand.move_to(hand.over(-20.0, 15.0))
   expect remarks(tab) == notes_for([1, 6]) and tab.bounding_box(css("canvas")) == picture
-  tab.pointer_up()
+  hand.let_go()
   expect remarks(tab) == notes_for([1, 6]) and place_of(tab, "Start 4") == (-20.0, 15.0)
   tab.click("Undo")
   expect remarks(tab) == notes_for([1, 4, 6])
@@ -79,9 +81,8 @@ test "a note goes as its pin is dragged in, leaves the picture in place, and com
 
 test "a start that's outside and has no room has only the warning" {
   tab = open_patchwork_heart()
-  press_at(tab, 42.0, 40.0)
-  point_at(tab, -42.0, 40.0)
-  tab.pointer_up()
+  hand = mouse_on(tab)
+  hand.drag(hand.over(42.0, 40.0), hand.over(-42.0, 40.0))
   expect remarks(tab)
     == notes_for([1, 4]) + ["Start 6 has no room for a cell. Move it away from the others."]
 }

@@ -6,9 +6,11 @@ import ./tabs { let_it_paint }
 pub type Pointer = mouse | finger
 pub data Pixel { x: F64, y: F64 }
 
-// A page that shows Three ways, on a laptop or on a phone.
 pub data Hand { tab: BrowserTab, pointer: Pointer }
 
+pub fn mouse_on(tab: BrowserTab) -> Hand { Hand { tab, pointer: :mouse } }
+
+// Opens a page that shows Three ways, on a laptop or on a phone.
 pub fn Hand.new(pointer: Pointer) -> Hand {
   tab = open_blank_tab()
   tab.set_reduced_motion(true)
@@ -45,6 +47,28 @@ pub fn Hand.let_go(self) {
     :mouse => @tab.pointer_up()
     :finger => @tab.finger_up()
   }
+}
+
+pub fn Hand.click(self, at: Pixel) {
+  @press(at)
+  @let_go()
+}
+
+pub fn Hand.drag(self, from: Pixel, to: Pixel) {
+  @press(from)
+  @move_to(to)
+  @let_go()
+}
+
+// The pixel over a place on a Picture, given in millimeters from the middle of the comb. A Picture
+// is 152 mm wide, and that middle is 76 mm from its left and its top.
+pub fn Hand.over(self, x: F64, y: F64) -> Pixel {
+  (canvas, space) = (@tab.bounding_box(css("canvas")), @tab.bounding_box(css(".picture-space")))
+  scale = canvas.width / 152.0
+  Pixel { x: canvas.x - space.x, y: canvas.y - space.y }.plus(
+    (x + 76.0) * scale,
+    (y + 76.0) * scale,
+  )
 }
 
 pub fn Hand.middle_of(self, target: Str) -> Pixel {

@@ -1,4 +1,4 @@
-// What the page tests share. Places in the picture are in millimeters from the middle of the comb.
+// Opens the page in a tab, works its controls, and reads what it says.
 import json
 import test_tabs { BrowserTab, TestFile, css, open_blank_tab, wait }
 import ../bees { Bees }
@@ -38,25 +38,9 @@ pub fn open_showing(design: Design) -> BrowserTab {
 
 pub fn let_it_paint() { wait(100ms) }
 
-// The picture is 152 mm wide, and the middle of the comb is 76 mm from its left and its top.
-pub fn pixel_of(tab: BrowserTab, x: F64, y: F64) -> (F64, F64) {
-  scale = tab.bounding_box(css("canvas")).width / 152.0
-  ((x + 76.0) * scale, (y + 76.0) * scale)
-}
-
 // The numbers of cells with five, seven, six and other numbers of sides.
 pub fn census_of(tab: BrowserTab) -> List<Int> {
   tab.texts(css(".census dd")).map(text => text.to_int() else panic("a count isn't a number"))
-}
-
-pub fn point_at(tab: BrowserTab, x: F64, y: F64) {
-  (left, top) = pixel_of(tab, x, y)
-  tab.point_at(css(".easel"), left, top)
-}
-
-pub fn press_at(tab: BrowserTab, x: F64, y: F64) {
-  point_at(tab, x, y)
-  tab.pointer_down()
 }
 
 // The slider goes up to 60%, and its thumb is 16 pixels wide.
@@ -65,7 +49,7 @@ pub fn point_at_brood(tab: BrowserTab, percent: F64) {
   tab.point_at("Brood", 8.0 + (box.width - 16.0) * percent / 60.0, box.height / 2.0)
 }
 
-// Where a pin is, to the nearest millimeter.
+// Where a knob is on a Picture, to the nearest millimeter from the middle of the comb.
 pub fn place_of(tab: BrowserTab, pin: Str) -> (F64, F64) {
   (box, picture) = (tab.bounding_box(pin), tab.bounding_box(css("canvas")))
   scale = 152.0 / picture.width
