@@ -1,5 +1,5 @@
 import test_tabs { BrowserTab, css }
-import ./testing/hand { mouse_on }
+import ./testing/hand { Hand, mouse_on }
 import ./testing/tabs { census_of, open_finished, place_of, tilts }
 
 with test_tabs
@@ -35,6 +35,13 @@ test "up to eight starts can be added, and each has room" {
   for _ in 0..5 { tab.click("Add a start") }
   expect Set.of(tilts(tab)).size == 8 and tab.is_disabled("Add a start")
   expect tab.count(css(".starts .warning")) == 0
+}
+
+test "a start that's dropped on another is said to have no room" {
+  hand = Hand(:mouse)
+  hand.drag(hand.over(30.0, -25.0), hand.over(-30.0, -19.0))
+  expect hand.tab.texts(css(".starts .warning"))
+    == ["Start 2 has no room for a cell. Move it away from the others."]
 }
 
 fn remarks(tab: BrowserTab) -> List<Text> { tab.texts(css(".starts small")) }

@@ -60,6 +60,12 @@ pub fn place_of(tab: BrowserTab, pin: Str) -> (F64, F64) {
 
 pub fn tilts(tab: BrowserTab) -> List<Text> { tab.texts(css(".starts .reading")) }
 
+// The page is as it first opens, with no edit to undo.
+pub fn expect_three_ways(tab: BrowserTab) {
+  expect tilts(tab) == ["-14°", "8°", "26°"] and census_of(tab) == [14, 12, 317, 1]
+  expect tab.is_disabled("Undo")
+}
+
 // The lines of lettering on a jar or lid label, as the canvas describes them.
 pub fn lines_on(tab: BrowserTab) -> List<Text> {
   description = tab.attribute(css("canvas"), "aria-label") else panic("it has no description")
