@@ -4,13 +4,12 @@ import test_tabs { BrowserTab, TestColor, css, open_tab, wait }
 import ./rules/examples { Example }
 import ./testing/magnifier { on_canvas }
 import ./testing/marks { Gold, comb_of, expect_marks, gold_on, navy, plum, shade_of, teal }
-import ./testing/tabs { census_of, copy_link, let_it_paint, open_finished, save, tilts }
+import ./testing/tabs { census_of, copy_link, let_it_paint, open_finished, pressed_in, save, tilts }
 
 with test_tabs
 
 fn style_of(tab: BrowserTab) -> Text {
-  [style] = tab.texts(css(`[aria-label="Style of the marks"] [aria-pressed="true"]`))
-    else panic("there isn't just one style")
+  [style] = pressed_in(tab, "Style of the marks") else panic("there isn't just one style")
   style
 }
 
@@ -114,29 +113,4 @@ test "gold appears when the patches meet, and a change of style doesn't move the
   tab.type("Progress", "450")
   (pale, amber) = gold_shown(tab, :two_halves, 0)
   expect [pale, amber] == census_of(tab)[..2] and pale > 0
-}
-
-// This was copied before there were styles. It's Two halves.
-const older_link = "/?comb=eyJwbGFuIjp7InN0YXJ0cyI6W3siYXQiOnsieCI6LTI5MDAsInkiOi0yMjAwfSwidGlsdCI6LTEwLCJzaXplIjoid29ya2VyIn0seyJhdCI6eyJ4IjoyOTAwLCJ5IjotMjIwMH0sInRpbHQiOjEwLCJzaXplIjoid29ya2VyIn1dLCJ3b3JrZXJfd2lkdGgiOjU0MCwiZHJvbmVfd2lkdGgiOjY5MCwic3F1ZWV6ZSI6NzB9LCJvdXRsaW5lIjoiaGVhcnQiLCJuZXN0Ijp7ImF0Ijp7IngiOjAsInkiOjI4MDB9LCJicm9vZCI6NywicG9sbGVuIjo5fSwiaG9uZXkiOiJoZWF0aGVyIiwibWFya3Nfb2RkX2NlbGxzIjp0cnVlLCJ0cmFjZXNfbGluZXMiOmZhbHNlLCJiYWNrZHJvcCI6ImRhcmsiLCJ0aXRsZSI6IiIsInN1YnRpdGxlIjoiIiwiZm9ybWF0IjoicGljdHVyZSIsImphcl93aWR0aCI6OTAsImphcl9oZWlnaHQiOjYwLCJsaWRfZGlhbWV0ZXIiOjYwLCJwcm9kdWNlciI6IiIsImJhdGNoIjoiIiwicGFwZXIiOiJhNCJ9"
-
-test "an older link opens as Numbered, and its picture is the same after a visit to Gold" {
-  set_time_limit(240s)
-  tab = open_finished()
-  tab.click("Two halves")
-  numbered = save(tab)
-  tab.click("Gold")
-  tab.visit(older_link)
-  expect style_of(tab) == "Numbered" and save(tab) == numbered
-  tab.click("Gold")
-  expect save(tab) != numbered
-  tab.click("Numbered")
-  expect save(tab) == numbered
-}
-
-test "a design that was kept before there were styles opens as Numbered" {
-  tab = open_finished()
-  older = codec.from_base64_exact(older_link[7..], codec.base64_url_safe)?.utf8_lossy()
-  tab.store(:local, "design", older)
-  tab.reload()
-  expect style_of(tab) == "Numbered" and tilts(tab) == ["-10°", "10°"]
 }

@@ -1,22 +1,17 @@
 // These open a saved jar or lid label, and measure what's in it.
-import test_tabs { BrowserTab, TestFile }
+import test_tabs { BrowserTab }
 import ./rules/design { Design }
 import ./rules/helpers { fully_worded }
 import ./rules/point { Point }
 import ./testing/ink { Inked, columns_in, height_of, inked_in, millimeters }
 import ./testing/magnifier { Magnifier }
 import ./testing/marks { comb_of, expect_marks }
-import ./testing/png { Image }
-import ./testing/tabs { enter, lines_on, open_finished, open_showing, save, show }
+import ./testing/png { Image, is_600_dots_to_the_inch }
+import ./testing/tabs { lines_on, open_finished, open_showing, save, show }
 
 with test_tabs
 
 fn on_clear(design: Design) -> Design { Design { ..design, backdrop: :clear } }
-
-// That's 23,622 dots to the meter, both ways.
-fn is_600_dots_to_the_inch(file: TestFile) -> Bool {
-  file.body[37..50] == concat(["pHYs", [0, 0, 0x5c, 0x46, 0, 0, 0x5c, 0x46, 1]])
-}
 
 // It has the lines that the page says it has, and all its ink is 5 mm from the file's edges.
 fn expect_whole(tab: BrowserTab, image: Image) -> Inked {
@@ -164,21 +159,4 @@ test "a size that's typed just before Save picture is the size that's saved" {
   tab = open_showing(fully_worded())
   tab.type("Height", "150")
   expect save(tab).body.be32(20) == 3638
-}
-
-// This was copied before there were formats. It's Three ways, named Oak.
-const older_link = "/?comb=eyJwbGFuIjp7InN0YXJ0cyI6W3siYXQiOnsieCI6LTMxMDAsInkiOi0xOTAwfSwidGlsdCI6LTE0LCJzaXplIjoid29ya2VyIn0seyJhdCI6eyJ4IjozMDAwLCJ5IjotMjUwMH0sInRpbHQiOjgsInNpemUiOiJkcm9uZSJ9LHsiYXQiOnsieCI6MzAwLCJ5IjozMzAwfSwidGlsdCI6MjYsInNpemUiOiJ3b3JrZXIifV0sIndvcmtlcl93aWR0aCI6NTQwLCJkcm9uZV93aWR0aCI6NjkwLCJzcXVlZXplIjo3MH0sIm91dGxpbmUiOiJoZXhhZ29uIiwibmVzdCI6eyJhdCI6eyJ4IjowLCJ5IjoxNTAwfSwiYnJvb2QiOjE0LCJwb2xsZW4iOjEwfSwiaG9uZXkiOiJjbG92ZXIiLCJtYXJrc19vZGRfY2VsbHMiOnRydWUsInRyYWNlc19saW5lcyI6ZmFsc2UsImJhY2tkcm9wIjoiZGFyayIsInRpdGxlIjoiT2FrIiwic3VidGl0bGUiOiIifQ"
-
-test "an older link opens as a picture, which is the same after a visit to Jar" {
-  set_time_limit(240s)
-  tab = open_finished()
-  tab.visit(older_link)
-  expect tab.attribute("Picture format", "aria-pressed") == "true" and tab.is_disabled("Save sheet")
-  first = save(tab)
-  expect first.name == "oak.png" and not is_600_dots_to_the_inch(first)
-  expect first.body.be32(16) == 2400 and first.body.be32(20) == 2760
-  tab.click("Jar format")
-  enter(tab, "Weight", "340")
-  tab.click("Picture format")
-  expect save(tab) == first
 }

@@ -1,7 +1,7 @@
 // Reads the kind of PNG that a canvas makes, so that tests can look at a saved picture. It follows
 // the PNG specification and RFC 1951, and panics or fails on anything else.
 import codec
-import test_tabs { TestColor }
+import test_tabs { TestColor, TestFile }
 import cursor/low_bits { Reader }
 
 // Each row of `bytes` is its filter's number, and then four bytes for each pixel.
@@ -31,6 +31,11 @@ pub fn decode(file: [u8]) -> Image {
   expect bytes.size == height * (1 + 4 * width)
   unfilter(edit bytes, 1 + 4 * width)
   Image { width, height, bytes }
+}
+
+// That's 23,622 dots to the meter, both ways.
+pub fn is_600_dots_to_the_inch(file: TestFile) -> Bool {
+  file.body[37..50] == concat(["pHYs", [0, 0, 0x5c, 0x46, 0, 0, 0x5c, 0x46, 1]])
 }
 
 fn number_at(file: [u8], at: Int) -> Int { file.be32(at) else panic("the picture is cut short") }

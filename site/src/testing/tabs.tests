@@ -60,6 +60,11 @@ pub fn place_of(tab: BrowserTab, pin: Str) -> (F64, F64) {
 
 pub fn tilts(tab: BrowserTab) -> List<Text> { tab.texts(css(".starts .reading")) }
 
+// The words on each button that's pressed, in a row of choices.
+pub fn pressed_in(tab: BrowserTab, row: Str) -> List<Text> {
+  tab.texts(css(`[aria-label="` + row + `"] [aria-pressed="true"]`))
+}
+
 // The page is as it first opens, with no edit to undo.
 pub fn expect_three_ways(tab: BrowserTab) {
   expect tilts(tab) == ["-14°", "8°", "26°"] and census_of(tab) == [14, 12, 317, 1]
