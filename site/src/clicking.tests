@@ -28,8 +28,13 @@ test "a click on the comb starts a patch there, and one beside the comb doesn't"
 test "a press that slides off the comb adds no start, and nor does a click with the pins hidden" {
   hand = Hand(:mouse)
   hand.drag(hand.over(-40.0, 22.0), hand.over(-60.0, -60.0))
-  expect tilts(hand.tab).size == 3
-  hand.tab.press_in("Pins", "space")
+  expect tilts(hand.tab).size == 3 and hand.tab.is_visible("Start 1")
+  if each("key", "mouse") == "key" {
+    hand.tab.press_in("Pins", "space")
+  } else {
+    hand.tab.click("Pins")
+  }
+
   hand.click(hand.over(-40.0, 22.0))
   expect tilts(hand.tab).size == 3 and not hand.tab.is_visible("Start 1")
 }

@@ -3,14 +3,13 @@ import ./rules/cell { Cell }
 import ./rules/comb { Comb }
 import ./rules/design { Design }
 import ./rules/examples { Example }
+import ./rules/helpers { neighbor_counts }
 import ./rules/link
 import ./rules/plan { Plan, Spot, Start }
 import ./rules/point { Point }
 import ./rules/polygon
 import ./testing/magnifier { on_canvas }
-import ./testing/marks {
-  comb_of, expect_marks, mark_on, navy, neighbor_counts, numeral_in, plum, teal,
-}
+import ./testing/marks { comb_of, expect_marks, mark_on, navy, numeral_in, plum, teal }
 import ./testing/tabs { census_of, let_it_paint, open_finished }
 
 with test_tabs
@@ -153,16 +152,13 @@ test "the meeting lines are traced only when they're asked for" {
   expect middles.all(at => on_canvas(tab).color_at(at).b > 200)
 }
 
-// In any typeface, a 5 has a bowl at its lower right, where a 7 has nothing.
 test "the fives and the sevens have their own numerals" {
+  set_time_limit(240s)
   tab = open_finished()
-  tab.resize(1600, 1200)
+  tab.resize(1280, 800, pixel_ratio: 4.0)
   let_it_paint()
+  canvas = on_canvas(tab)
   for cell in first_comb().whole.filter(cell => cell.corners.size is 5 | 7) {
-    middle = polygon.centroid(cell.corners)
-    has_bowl = [55, 75, 95].any(
-      right => on_canvas(tab).color_at(Point(middle.x + right, middle.y + 50)).g > 200
-    )
-    expect has_bowl == (cell.corners.size == 5)
+    expect numeral_in(cell, canvas) == cell.corners.size
   }
 }

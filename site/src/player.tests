@@ -1,8 +1,7 @@
 import test_tabs { BrowserTab, TestColor, css, open_tab, wait }
 import ./rules/point { Point }
-import ./testing/hand { Hand }
 import ./testing/magnifier { on_canvas }
-import ./testing/tabs { census_of, let_it_paint, open_finished, tilts }
+import ./testing/tabs { census_of, let_it_paint, open_finished }
 
 with test_tabs
 
@@ -71,12 +70,4 @@ test "the nest is filled before the honey" {
   expect empty.0 != filled.0 and empty.1 != filled.1
   scrub(tab, 780)
   expect (canvas.color_at(in_nest), canvas.color_at(in_honey)) == (filled.0, empty.1)
-}
-
-test "with the pins hidden, a click on the comb adds nothing" {
-  hand = Hand(:mouse)
-  expect hand.tab.is_visible("Start 1")
-  hand.tab.click("Pins")
-  hand.click(hand.over(-40.0, 22.0))
-  expect not hand.tab.is_visible("Start 1") and tilts(hand.tab).size == 3
 }

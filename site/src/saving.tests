@@ -1,9 +1,10 @@
 // These open the saved picture and look at what's in it.
 import test_tabs { BrowserTab, css }
 import ./rules/examples { Example }
+import ./rules/helpers { neighbor_counts }
 import ./rules/point { Point }
 import ./testing/magnifier { Magnifier, on_file }
-import ./testing/marks { comb_of, expect_marks, mark_on, neighbor_counts, numeral_in }
+import ./testing/marks { comb_of, expect_marks, mark_on, numeral_in }
 import ./testing/png
 import ./testing/tabs { let_it_paint, open_finished, save }
 

@@ -1,5 +1,5 @@
-import ./helpers { mesh_of }
 import ./census { Shape }
+import ./helpers { mesh_of, neighbor_counts }
 import ./outline { Outline }
 import ./plan { Plan, Spot, Start }
 import ./seams
@@ -48,13 +48,7 @@ test "the census agrees with a count of the cells that touch each cell" (
   outline: Outline,
 ) {
   comb = Comb(mesh_of(seams.build(plan)[seams.rounds]), outline.corners())
-  var cells_at = Map<Point, List<Point>>()
-  for cell in comb.whole + comb.cut {
-    for corner in cell.corners { cells_at.get_or_insert(corner, []).push(cell.center) }
-  }
-
-  touching =
-    comb.whole.map(cell => Set.of(cell.corners.flat_map(corner => cells_at[corner])).size - 1)
+  touching = neighbor_counts(comb)
   expect tally(comb) == [
     touching.count(n => n == 5),
     touching.count(n => n == 6),

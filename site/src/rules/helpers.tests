@@ -2,12 +2,13 @@
 import random
 import ./builder { Built }
 import ./cell { Cell }
+import ./comb { Comb }
 import ./design { Design }
 import ./examples { Example }
 import ./mesh { Mesh }
 import ./outline { Outline }
 import ./plan { Plan, Spot, Start }
-import ./point { turn }
+import ./point { Point, turn }
 import ./sheet { Sheet }
 import ./wording { Ink }
 
@@ -15,6 +16,16 @@ pub fn mesh_of(sheet: Sheet) -> Mesh { Mesh.of(sheet) else panic("the walls don'
 
 pub fn built_from(plan: Plan, outline: Outline, round: Size) -> Built {
   builder.build(plan, outline, round) else panic("the walls don't match up")
+}
+
+// This counts the cells around each whole one, so it doesn't rest on the page's count of its sides.
+pub fn neighbor_counts(comb: Comb) -> List<Int> {
+  var cells_at = Map<Point, List<Point>>()
+  for cell in comb.whole + comb.cut {
+    for corner in cell.corners { cells_at.get_or_insert(corner, []).push(cell.center) }
+  }
+
+  comb.whole.map(cell => Set.of(cell.corners.flat_map(corner => cells_at[corner])).size - 1)
 }
 
 // Generated plans lean toward the ends of their ranges, so these spread over the rest.

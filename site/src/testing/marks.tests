@@ -3,7 +3,7 @@ import test_tabs { TestColor }
 import ../rules/cell { Cell }
 import ../rules/comb { Comb }
 import ../rules/design { Design }
-import ../rules/helpers { built_from }
+import ../rules/helpers { built_from, neighbor_counts }
 import ../rules/point { Point }
 import ../rules/polygon
 import ./magnifier { Magnifier }
@@ -14,16 +14,6 @@ pub const navy = TestColor { r: 43, g: 58, b: 143, a: 255 }
 
 pub fn comb_of(design: Design, round: Size = 10) -> Comb {
   built_from(design.plan, design.outline, round).comb
-}
-
-// This counts the cells around each whole one, so it doesn't rest on the page's count of its sides.
-pub fn neighbor_counts(comb: Comb) -> List<Int> {
-  var cells_at = Map<Point, List<Point>>()
-  for cell in comb.whole + comb.cut {
-    for corner in cell.corners { cells_at.get_or_insert(corner, []).push(cell.center) }
-  }
-
-  comb.whole.map(cell => Set.of(cell.corners.flat_map(corner => cells_at[corner])).size - 1)
 }
 
 table mark_for(neighbors: Int) -> TestColor? {
