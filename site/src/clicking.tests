@@ -25,6 +25,21 @@ test "a click on the comb starts a patch there, and one beside the comb doesn't"
   expect tilts(hand.tab).size == 4
 }
 
+test "a press that slides within the comb adds one start where it began, and keys then add none" {
+  hand = Hand(:mouse)
+  hand.drag(hand.over(-40.0, 22.0), hand.over(-20.0, 30.0))
+  expect place_of(hand.tab, "Start 4") == (-40.0, 22.0)
+
+  // Enter or Space on a button sends a click too.
+  for knob in ["Start 4", "Brood nest"] {
+    for key in ["enter", "space"] { hand.tab.press_in(knob, key) }
+  }
+
+  expect tilts(hand.tab) == ["-14°", "8°", "26°", "-3°"]
+  hand.tab.click("Undo")
+  expect_three_ways(hand.tab)
+}
+
 test "a press that slides off the comb adds no start, and nor does a click with the pins hidden" {
   hand = Hand(:mouse)
   hand.drag(hand.over(-40.0, 22.0), hand.over(-60.0, -60.0))

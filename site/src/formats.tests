@@ -2,6 +2,7 @@
 import test_tabs { BrowserTab, css, role, wait }
 import ./rules/design { Design }
 import ./rules/helpers { fully_worded }
+import ./testing/hand { Hand }
 import ./testing/tabs { census_of, enter, let_it_paint, lines_on, open_finished, open_showing }
 
 with test_tabs
@@ -10,6 +11,11 @@ const too_much = "This doesn't all fit. Try a larger label, or fewer words."
 
 fn can_save(tab: BrowserTab) -> (Bool, Bool) {
   (tab.is_enabled("Save picture"), tab.is_enabled("Save sheet"))
+}
+
+fn expect_too_much(tab: BrowserTab) {
+  expect tab.is_visible(role(:alert, too_much)) and can_save(tab) == (false, false)
+  expect tab.count(css(".cut-line")) == 1 and lines_on(tab) == []
 }
 
 test "a label shows its bleed and its cut line, and no format changes a total" {
@@ -44,10 +50,36 @@ test "a lid has just the name and the small print, and the rest is back on the j
 
 test "a label that doesn't fit says so, and shows its comb and pins with no lettering" {
   tab = open_showing(Design { ..fully_worded(), jar_width: 40, jar_height: 40 })
-  expect tab.is_visible(role(:alert, too_much)) and can_save(tab) == (false, false)
-  expect lines_on(tab) == [] and tab.is_visible("Start 1") and census_of(tab) == [14, 12, 317, 1]
+  expect_too_much(tab)
+  expect tab.is_visible("Start 1") and census_of(tab) == [14, 12, 317, 1]
   tab.click(each("Lid format", "Picture format"))
   expect not tab.is_visible(too_much) and tab.is_enabled("Save picture")
+}
+
+test "a lid whose name doesn't fit is refused again after a visit to Picture, until that's undone" {
+  tab = Hand(:mouse).tab
+  tab.click("Lid format")
+  tab.paste("Name", "M".repeat(30))
+  expect_too_much(tab)
+  tab.click("Picture format")
+  expect not tab.is_visible(too_much) and tab.count(css(".cut-line")) == 0
+  expect can_save(tab) == (true, false)
+  tab.click("Undo")
+  expect_too_much(tab)
+  tab.click("Undo")
+  expect tab.value("Name") == "" and not tab.is_visible(too_much) and can_save(tab) == (true, true)
+}
+
+test "with the pins off, the page says what won't be saved, and a sheet says where to cut" {
+  tab = Hand(:mouse).tab
+  tab.click("Pins")
+  expect tab.texts(css(".caption")) == ["This is the picture as it will be saved."]
+  (at_ticks, at_rings) = ("Cut in line with the gray ticks.", "Cut just inside each gray ring.")
+  for (format, is_jar) in [("Jar format", true), ("Lid format", false)] {
+    tab.click(format)
+    expect tab.texts(css(".caption")) == ["The dashed line shows the cut, and isn't saved."]
+    expect tab.is_visible(at_ticks) == is_jar and tab.is_visible(at_rings) != is_jar
+  }
 }
 
 fn fields_of(tab: BrowserTab) -> List<Text> {
@@ -70,6 +102,20 @@ test "each field is printed, kept and undone as one step" {
   expect fields_of(open_finished()) == ["60", "80", "", "", "250", "a.  McBee", "7b"]
   for _ in 0..4 { tab.click("Undo") }
   expect fields_of(tab) == ["60", "60", "", "", "", "", ""]
+}
+
+test "each field stops at its limit, and all that they hold is printed and kept" {
+  set_time_limit(120s)
+  tab = Hand(:mouse).tab
+  tab.click("Jar format")
+  for measure in ["Width", "Height"] { enter(tab, measure, "150") }
+  for field in ["Name", "Small print", "Producer", "Batch"] { tab.paste(field, "wax ".repeat(40)) }
+  (sixty, hundred_and_twenty) = ("wax ".repeat(15), "wax ".repeat(30))
+  for is_reloaded in [false, true] {
+    if is_reloaded { tab.reload() }
+    expect fields_of(tab) == ["150", "150", sixty, sixty, "", hundred_and_twenty, sixty]
+    expect lines_on(tab).join(" ") == "wax ".repeat(75).trim() and tab.is_enabled("Save sheet")
+  }
 }
 
 test "a lid and a jar label each keep their own size" {

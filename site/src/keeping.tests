@@ -6,7 +6,7 @@ import ./bees { Bees }
 import ./rules/design { Design, Line }
 import ./rules/examples { Example }
 import ./rules/link
-import ./testing/hand { mouse_on }
+import ./testing/hand { Hand, mouse_on }
 import ./testing/tabs {
   IdleBees, census_of, copy_link, open_finished, open_showing, point_at_brood, saved_design, tilts,
   warnings,
@@ -176,6 +176,23 @@ test "an edit says so if it replaces a saved design that wasn't showing, and onl
   expect warnings(tab) == 1
 }
 
+test "Undo and Redo in a tab that's out of date save nothing and don't warn, but an edit does both" {
+  set_time_limit(120s)
+  (first, second) = (Hand(:mouse).tab, Hand(:mouse).tab)
+  first.click("Two halves")
+  second.click("Hanging")
+  expect (warnings(first), warnings(second)) == (0, 1)
+  for (button, shown) in [("Undo", Example.three_ways), ("Redo", Example.two_halves)] {
+    first.click(button)
+    expect tilts(first) == shown.design().plan.starts.map(start => "{start.tilt}°")
+    expect warnings(first) == 0 and saved_design(first) == Example.hanging.design()
+  }
+
+  first.click("Jar")
+  expect warnings(first) == 1
+  expect saved_design(first) == Design { ..Example.two_halves.design(), outline: :jar }
+}
+
 fn outwait_warning(tab: BrowserTab) {
   expect warnings(tab) == 1
   wait(6s)
@@ -257,6 +274,14 @@ test "someone who has saved nothing isn't warned, however often they go back to 
   tab.click("Undo")
   tab.click("Redo")
   expect tab.value("Small print") == "b" and warnings(tab) == 0
+}
+
+test "Three ways is warned of like any other design, if another tab has saved it" {
+  set_time_limit(120s)
+  tab = open_showing(Example.hanging.design())
+  tab.store(:local, "design", json.encode(Example.three_ways.design()))
+  tab.click("Heart")
+  expect warnings(tab) == 1
 }
 
 // Whatever is done, in whatever order, it mustn't cost anyone the design that they had saved, or

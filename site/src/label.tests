@@ -1,7 +1,7 @@
-import test_tabs { BrowserTab, TestFile }
+import test_tabs { BrowserTab }
 import ./rules/point { Point }
 import ./testing/magnifier { on_canvas }
-import ./testing/tabs { let_it_paint, open_finished, place_of, save }
+import ./testing/tabs { let_it_paint, open_finished, place_of }
 
 with test_tabs
 
@@ -39,20 +39,4 @@ test "the backdrop can be paper, or clear around a solid comb" {
   let_it_paint()
   expect on_canvas(tab).color_at(Point(-5800, 0)).a == 0
     and on_canvas(tab).color_at(Point(-5400, 0)).a == 255
-}
-
-// A PNG's header has its width and its height.
-fn size_of(file: TestFile) -> (Int, Int)? {
-  (Int(try file.body.be32(16)), Int(try file.body.be32(20)))
-}
-
-test "the picture is saved as a large PNG, under the label's name" {
-  set_time_limit(120s)
-  tab = open_finished()
-  bare = save(tab)
-  expect bare.name == "honeycomb.png" and size_of(bare) == (2400, 2400)
-  expect bare.body.size > 1_000_000
-  tab.type("Name", "Ann/Bo  7")
-  lettered = save(tab)
-  expect lettered.name == "ann-bo-7.png" and size_of(lettered) == (2400, 2760)
 }

@@ -1,12 +1,13 @@
 // These open the saved picture and look at what's in it.
-import test_tabs { BrowserTab, css }
+import test_tabs { BrowserTab, TestFile, css }
 import ./rules/examples { Example }
 import ./rules/helpers { neighbor_counts }
 import ./rules/point { Point }
+import ./testing/hand { Hand }
 import ./testing/magnifier { Magnifier, on_file }
 import ./testing/marks { comb_of, expect_marks, mark_on, numeral_in }
 import ./testing/png
-import ./testing/tabs { let_it_paint, open_finished, save }
+import ./testing/tabs { let_it_paint, lines_on, open_finished, save }
 
 with test_tabs
 
@@ -98,4 +99,38 @@ test "a picture can be saved with no overlay, on a clear backdrop" {
 
   // The brood is dark, and the honey is bright.
   expect picture.color_at(Point(0, 1500)).r < 190 and picture.color_at(Point(-3100, -1900)).r > 230
+}
+
+// A PNG's header has its width and its height.
+fn size_of(file: TestFile) -> (Int, Int)? {
+  (Int(try file.body.be32(16)), Int(try file.body.be32(20)))
+}
+
+test "the picture is saved as a large PNG, under the label's name" {
+  set_time_limit(120s)
+  tab = open_finished()
+  bare = save(tab)
+  expect bare.name == "honeycomb.png" and size_of(bare) == (2400, 2400)
+  expect bare.body.size > 1_000_000
+  tab.type("Name", "Ann/Bo  7")
+  lettered = save(tab)
+  expect lettered.name == "ann-bo-7.png" and size_of(lettered) == (2400, 2760)
+}
+
+test "a blank name takes no room and names no file, in a picture or on a lid" {
+  set_time_limit(120s)
+  tab = Hand(:mouse).tab
+  bare = save(tab)
+  expect bare.name == "honeycomb.png" and size_of(bare) == (2400, 2400)
+  tab.type("Name", "   ")
+  expect save(tab) == bare
+  tab.type("Small print", "Raw honey")
+  lettered = save(tab)
+  expect lettered.name == "honeycomb.png" and size_of(lettered) == (2400, 2760)
+
+  tab.click("Lid format")
+  lid = save(tab)
+  expect lines_on(tab) == ["Raw honey"]
+  expect lid.name == "honeycomb.png" and size_of(lid) == (1512, 1512)
+  expect save(tab, button: "Save sheet").name == "honeycomb.pdf"
 }

@@ -1,7 +1,8 @@
 import test_tabs { BrowserTab, css }
 import ./rules/point { Point }
+import ./testing/hand { Hand }
 import ./testing/magnifier { on_canvas }
-import ./testing/tabs { census_of, let_it_paint, open_finished }
+import ./testing/tabs { census_of, let_it_paint, open_finished, pressed_in }
 
 with test_tabs
 
@@ -76,6 +77,24 @@ test "Undo and Redo go a step at a time, and a choice that's made twice is one s
   tab.press("ctrl+shift+z")
   tab.click("Redo")
   expect tab.attribute("Jar", "aria-pressed") == "true" and tab.is_disabled("Redo")
+}
+
+fn choices_in(tab: BrowserTab) -> List<Text> {
+  ["Honey", "Backdrop", "Style of the marks", "Format", "Paper size"].flat_map(
+    row => pressed_in(tab, row)
+  )
+}
+
+test "each row of choices has just its own button pressed, through an example and Undo" {
+  tab = Hand(:mouse).tab
+  for choice in ["Acacia", "Paper", "Gold", "Lid format", "US Letter"] { tab.click(choice) }
+  expect choices_in(tab) == ["Acacia", "Paper", "Gold", "Lid", "US Letter"]
+  tab.click("Two halves")
+  expect choices_in(tab) == ["Heather", "Paper", "Gold", "Lid", "US Letter"]
+  tab.click("Undo")
+  expect choices_in(tab) == ["Acacia", "Paper", "Gold", "Lid", "US Letter"]
+  for _ in 0..5 { tab.click("Undo") }
+  expect choices_in(tab) == ["Clover", "Dark", "Numbered", "Picture"] and tab.is_disabled("Undo")
 }
 
 test "each drag of a slider is one step" {
