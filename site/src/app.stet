@@ -3,12 +3,13 @@ import widgets/shortcuts { Command }
 import widgets/toasts { ToastList }
 import widgets/tooltips { Tooltips }
 import ./bees { Bees, RealBees }
+import ./input/clicking
+import ./input/dragging
 import ./studio
 import ./views/easel { Easel }
 import ./views/gallery { Gallery }
 import ./views/lettering { Lettering }
 import ./views/odd_cells { OddCells }
-import ./views/pins
 import ./views/player { Player }
 import ./views/printing { Printing }
 import ./views/settings { CellSizes, Filling, Outlines }
@@ -33,11 +34,11 @@ fn run_shortcut(key: KeyEvent) {
   shortcut = @listener.press(key, commands) else return
 
   // A drag belongs to the design that it began in.
-  if shortcut != :cancel_drag { pins.let_go() }
+  if shortcut != :cancel_drag { dragging.let_go() }
   match shortcut {
     :undo => studio.undo()
     :redo => studio.redo()
-    :cancel_drag => pins.cancel_drag()
+    :cancel_drag => dragging.cancel()
   }
 }
 
@@ -53,7 +54,9 @@ view Page() {
       <Toolbar/>
     </header>
     <div class="stage">
-      <div class="picture-space" role="presentation" on.click={pins.click(event)}>
+      // A label can shrink away from the pointer as it's pressed, so the space around it takes the
+      // click. The keyboard's way to do the same is the button "Add a start".
+      <div class="picture-space" role="presentation" on.click={clicking.add_start(event)}>
         <Easel shows_pins={@shows_pins}/>
       </div>
       <Player shows_pins={edit @shows_pins}/>

@@ -6,7 +6,7 @@ import ./point { units_per_mm }
 // A lever stands up from a start's pin, and leans by its tilt.
 pub type Handle = pin(Size) | lever(Size) | nest
 
-// They're in the order that they're drawn.
+// The page draws them in this order, so a later one lies over an earlier one.
 pub fn handles_of(design: Design) -> List<Handle> {
   var all: List<Handle> = [:nest]
   for index in 0..design.plan.starts.size { all += [:lever(index), :pin(index)] }
