@@ -1,7 +1,7 @@
 // The layout of the design's label. It takes the browser's own measures of the lettering, which a
 // live value can't ask for, so a task keeps it up to date.
 import browser
-import ./paint/lines
+import ./paint/label
 import ./rules/arranging { arrange }
 import ./rules/format { Cut }
 import ./rules/layout { Brief, Layout }
@@ -35,13 +35,13 @@ task fit {
     cut,
     outline: @order.outline.corners(),
     passages: @order.passages,
-    figure_height: lines.figure_height(pen),
+    figure_height: label.figure_height(pen),
   }
 
-  @shown = arrange(brief, (passage, row) => lines.measure(pen, passage, row))
+  @shown = arrange(brief, (passage, row) => label.measure(pen, passage, row))
   @fitted_order = if @shown is none { none } else { @order }
   if @shown is none {
     @shown =
-      arrange(Brief { ..brief, passages: [] }, (passage, row) => lines.measure(pen, passage, row))
+      arrange(Brief { ..brief, passages: [] }, (passage, row) => label.measure(pen, passage, row))
   }
 }

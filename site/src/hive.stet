@@ -1,8 +1,8 @@
 // The comb that the design gives. Each stage is worked out again only when its own inputs change.
 import ./bees { Bees }
 import ./fitting
-import ./paint/label { Framing }
-import ./paint/picture { Scene }
+import ./paint/picture { Framing }
+import ./paint/scene { Scene }
 import ./playback
 import ./rules/comb { Comb }
 import ./rules/stores { fill }

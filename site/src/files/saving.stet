@@ -1,7 +1,7 @@
 // Paints a scene afresh at its full size, and makes the file to save.
 import browser
-import ../paint/label { picture_reach }
-import ../paint/picture { Scene }
+import ../paint/picture { picture_reach }
+import ../paint/scene { Scene }
 import ./pdf { Packed }
 import ./resolution
 
@@ -16,7 +16,7 @@ fn painted(scene: Scene) -> HTMLCanvasElement {
     resolution.density
   }
 
-  picture.paint(canvas, density, scene)
+  scene.paint(canvas, density)
   canvas
 }
 

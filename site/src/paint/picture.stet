@@ -1,122 +1,95 @@
-// Paints the whole picture, from the back to the front.
+// The Picture format: its size, its backdrop and its lettering.
 import browser
-import math { tau }
-import ../rules/comb { Comb }
 import ../rules/design { Design }
-import ../rules/layout { Layout }
-import ../rules/stores { Store }
-import ../rules/timeline { Progress, Stage }
-import ./cells
-import ./label { Framing, cover }
-import ./lines
-import ./overlay
-import ./pen { Pen, add_polygon, glow }
+import ../rules/direction { direction_of }
+import ../rules/layout { Layout, full_scale }
+import ./pen { Pen, glow, set_direction }
 
-// The large parts are shared, since there's a new scene for each frame.
-pub data Scene {
-  design: Design,
-  comb: Frozen<Comb>,
-  stores: Frozen<List<Store>>,
-  progress: Progress,
-  layout: Layout?,
+// The picture reaches this far left, right and up from the middle of the comb.
+pub const picture_reach = 7600.0
+const lettering_height = 2280.0
+
+pub const serif =
+  `"Iowan Old Style", "Palatino Linotype", Palatino, Georgia, "Liberation Serif", serif`
+
+// The picture's height, divided by its width. It's square until there's lettering to make room for.
+fn tallness(design: Design) -> F64 {
+  is_bare = design.title.is_blank() and design.subtitle.is_blank()
+  if is_bare { 1.0 } else { 1.0 + lettering_height / (2.0 * picture_reach) }
 }
 
-// `density` is in pixels to a hundredth of a millimeter. Sizing the canvas also wipes it, and
-// resets its pen.
-pub fn paint(canvas: HTMLCanvasElement, density: F64, scene: Scene) {
-  pen = canvas.get_context("2d") else return
-  framing = Framing(scene.design, scene.layout)
-  canvas.width = (density * framing.width).round()
-  canvas.height = (density * framing.height).round()
-  (middle_x, middle_y) = (density * framing.width / 2.0, density * framing.height / 2.0)
-  if scene.layout?.cut is some(:circle(_)) {
-    pen.arc(middle_x, middle_y, middle_x, 0, tau)
-    pen.clip()
+// The size of what's painted, and where the middle of the comb is from its top left, in hundredths
+// of a millimeter. The comb is `scale` times its natural size.
+pub data Framing { width: F64, height: F64, x: F64, y: F64, scale: F64 }
+
+// With no layout, it's a picture.
+pub fn Framing.new(design: Design, layout: Layout?) -> Framing {
+  side = 2.0 * picture_reach
+  Layout { cut, comb, .. } = layout else return Framing {
+    width: side,
+    height: side * tallness(design),
+    x: picture_reach,
+    y: picture_reach,
+    scale: 1.0,
   }
 
-  scale = density * framing.scale
-  pen.set_transform(scale, 0, 0, scale, density * framing.x, density * framing.y)
-  pen.line_cap = :round
-  pen.line_join = :round
-
-  label.paint_backdrop(pen, scene.design, framing)
-  paint_halo(pen, scene, scale)
-  pen.save()
-  trace_outline(pen, scene.comb)
-  pen.clip()
-  paint_cells(pen, scene)
-  paint_lamplight(pen)
-  if timeline.have_patches_met(scene.progress) {
-    if scene.design.marks_odd_cells {
-      overlay.mark_odd_cells(pen, scene.comb.whole, scene.design.mark_style)
-    }
-
-    if scene.design.traces_lines { overlay.trace_meeting_lines(pen, scene.comb.meeting_walls) }
-  }
-
-  pen.restore()
-  paint_rim(pen, scene.comb)
-  if scene.layout is some(layout) {
-    pen.set_transform(density, 0, 0, density, middle_x, middle_y)
-    lines.paint(pen, layout.lines, scene.design.backdrop)
-  } else {
-    label.paint_lettering(pen, scene.design)
+  (width, height) = (F64(cut.width_with_bleed()), F64(cut.height_with_bleed()))
+  Framing {
+    width,
+    height,
+    x: width / 2.0 + F64(comb.x),
+    y: height / 2.0 + F64(comb.y),
+    scale: F64(comb.scale) / F64(full_scale),
   }
 }
 
-fn trace_outline(pen: Pen, comb: Comb) {
-  pen.begin_path()
-  add_polygon(pen, comb.outline)
+// Fills the whole comb, and more.
+pub fn cover(pen: Pen) {
+  pen.fill_rect(-picture_reach, -picture_reach, 2.0 * picture_reach, 3.0 * picture_reach)
 }
 
-// The light that spills around the comb. A shadow's blur is in pixels, whatever the pen's scale.
-fn paint_halo(pen: Pen, scene: Scene, scale: F64) {
-  pen.save()
-  trace_outline(pen, scene.comb)
-  pen.shadow_color = "rgb(255 150 20 / {0.25 + 0.5 * Stage.grow.share_done(scene.progress)})"
-  pen.shadow_blur = if scene.design.backdrop == :clear { 0.0 } else { 1000.0 * scale }
-  pen.fill_style = "#261004"
-  pen.fill()
-  pen.restore()
-}
-
-fn paint_cells(pen: Pen, scene: Scene) {
-  last_born = scene.stores.map(store => store.cell.site.born).max() else return
-  for store in scene.stores {
-    growth = Stage.grow.wave(scene.progress, store.cell.site.born / last_born)
-    fullness = Stage.fill.wave(scene.progress, store.order)
-    if growth == 0.0 { continue }
-    cells.paint_walls(pen, store.cell, growth)
-    if fullness < 1.0 { cells.paint_empty(pen, store.cell, growth) }
-    if fullness > 0.0 { cells.paint_store(pen, store, scene.design, fullness) }
+pub fn paint_backdrop(pen: Pen, design: Design, framing: Framing) {
+  diagonal = framing.width.hypot(framing.height) / framing.scale
+  radius = if design.format == :picture { 12_000.0 } else { 0.8 * diagonal }
+  pen.fill_style = match design.backdrop {
+    :dark => glow(pen, 0.0, 0.0, radius, ["#6b3406", "#452004", "#1f0f04", "#120903"])
+    :paper => glow(pen, 0.0, 0.0, radius, ["#fff9e8", "#fdf4dc", "#f3e2ba"])
+    :clear => return
   }
+
+  // This goes well past every edge, since the canvas is rounded to whole pixels.
+  pen.fill_rect(-diagonal, -diagonal, 2.0 * diagonal, 2.0 * diagonal)
 }
 
-fn paint_lamplight(pen: Pen) {
-  pen.global_composite_operation = :overlay
-  pen.fill_style = glow(pen, -1200.0, -2600.0, 10_000.0, [
-    "rgb(255 225 170 / 0.4)",
-    "rgb(240 160 80 / 0.2)",
-    "rgb(110 60 0 / 0.3)",
-    "rgb(40 25 0 / 0.6)",
-  ])
-  cover(pen)
-  pen.global_composite_operation = :screen
-  pen.fill_style = glow(pen, -1200.0, -2600.0, 4800.0, [
-    "rgb(255 232 190 / 0.42)",
-    "rgb(255 190 100 / 0.14)",
-    "rgb(255 160 30 / 0)",
-  ])
-  cover(pen)
-  pen.global_composite_operation = :source_over
+// A picture's name and small print, under the comb.
+pub fn paint_lettering(pen: Pen, design: Design) {
+  is_dark = design.backdrop == :dark
+  pen.fill_style = if is_dark { "#ffd77a" } else { "#4a2206" }
+  write_line(
+    pen,
+    design.title,
+    "normal",
+    1200.0,
+    if design.subtitle.is_blank() { 8550 } else { 8150 },
+  )
+  pen.fill_style = if is_dark { "#d9a760" } else { "#8a4f14" }
+  write_line(
+    pen,
+    design.subtitle,
+    "italic",
+    520.0,
+    if design.title.is_blank() { 8350 } else { 9050 },
+  )
 }
 
-fn paint_rim(pen: Pen, comb: Comb) {
-  trace_outline(pen, comb)
-  pen.stroke_style = "#6a2c03"
-  pen.line_width = 150
-  pen.stroke()
-  pen.stroke_style = glow(pen, -3000.0, -6000.0, 14_000.0, ["#fff0b8", "#f6b93f", "#c9761a"])
-  pen.line_width = 70
-  pen.stroke()
+// A long line is set smaller, so that it fits.
+fn write_line(pen: Pen, line: Str, style: Str, largest: F64, baseline: Int) {
+  text = line.trim()
+  if text.is_empty() { return }
+  set_direction(pen, direction_of(text))
+  pen.font = "{style} {largest}px {serif}"
+  size = largest * min(1.0, 1.7 * picture_reach / pen.measure_text(text).width)
+  pen.font = "{style} {size}px {serif}"
+  pen.text_align = :center
+  pen.fill_text(text, 0, baseline)
 }

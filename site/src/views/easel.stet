@@ -2,8 +2,7 @@
 import browser
 import ../fitting
 import ../hive
-import ../paint/label { picture_reach }
-import ../paint/picture
+import ../paint/picture { picture_reach }
 import ../playback
 import ../rules/format { bleed }
 import ../studio
@@ -31,9 +30,7 @@ pub view Easel(shows_pins: Bool) {
 
     await next_draw()
     canvas = document.element("canvas#picture")
-    if @pixels > 0 {
-      picture.paint(canvas, F64(@pixels) / hive.framing.width, hive.scene)
-    }
+    if @pixels > 0 { hive.scene.paint(canvas, F64(@pixels) / hive.framing.width) }
   }
 
   fn measure(canvas: HTMLCanvasElement) {

@@ -1,3 +1,4 @@
+// A Picture's lettering and backdrop, as the page shows them.
 import test_tabs { BrowserTab }
 import ./rules/point { Point }
 import ./testing/magnifier { on_canvas }
