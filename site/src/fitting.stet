@@ -1,7 +1,9 @@
-// The layout of the design's label. It takes the browser's own measures of the lettering, which a
-// live value can't ask for, so a task keeps it up to date.
+// What the design is made into: a picture, or a label with its layout. That takes the browser's own
+// measures of the lettering, which a live value can't ask for, so a task keeps it up to date.
 import browser
 import ./paint/label
+import ./paint/pen { Pen }
+import ./paint/scene { Product }
 import ./rules/arranging { arrange }
 import ./rules/format { Cut }
 import ./rules/layout { Brief, Layout }
@@ -17,31 +19,40 @@ live order = Order {
   passages: passages(studio.design),
 }
 
-// A picture has no layout. A label that doesn't fit is shown without its lettering.
-pub var shown: Layout? = none
-var fitted_order: Order? = none
-pub live is_fitted = @order.cut is none or @fitted_order == @order
+// A label that's too full is laid out without its lettering.
+type Fit = picture | fits(Layout) | too_full(Layout)
 
-task fit {
+var fit: Fit = :picture
+
+pub live is_too_full = @fit is :too_full(_)
+
+pub live product: Product = match @fit {
+  :picture => :picture
+  :fits(layout) | :too_full(layout) => :label(layout)
+}
+
+// A file's tasks run before the page is drawn, so no view ever sees the fit of an earlier order.
+task keep_fitted {
   restart on @order
 
-  cut = @order.cut else {
-    @shown = none
-    return
-  }
+  @fit = fit_of(@order)
+}
 
+fn fit_of(wanted: Order) -> Fit {
+  cut = wanted.cut else return :picture
   pen = document.create_element("canvas").get_context("2d") else panic("a new canvas has a pen")
   brief = Brief {
     cut,
-    outline: @order.outline.corners(),
-    passages: @order.passages,
+    outline: wanted.outline.corners(),
+    passages: wanted.passages,
     figure_height: label.figure_height(pen),
   }
 
-  @shown = arrange(brief, (passage, row) => label.measure(pen, passage, row))
-  @fitted_order = if @shown is none { none } else { @order }
-  if @shown is none {
-    @shown =
-      arrange(Brief { ..brief, passages: [] }, (passage, row) => label.measure(pen, passage, row))
-  }
+  if arranged(brief, pen) is some(layout) { return :fits(layout) }
+  bare = arranged(Brief { ..brief, passages: [] }, pen)
+  :too_full(bare else panic("a comb by itself fits on any label"))
+}
+
+fn arranged(brief: Brief, pen: Pen) -> Layout? {
+  arrange(brief, (passage, row) => label.measure(pen, passage, row))
 }

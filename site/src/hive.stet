@@ -1,7 +1,6 @@
 // The comb that the design gives. Each stage is worked out again only when its own inputs change.
 import ./bees { Bees }
 import ./fitting
-import ./paint/picture { Framing }
 import ./paint/scene { Scene }
 import ./playback
 import ./rules/comb { Comb }
@@ -26,10 +25,10 @@ pub live scene = Scene {
   comb: @comb,
   stores: @stores,
   progress: playback.progress,
-  layout: fitting.shown,
+  product: fitting.product,
 }
 
-pub live can_save = @is_sound and fitting.is_fitted
-pub live framing = Framing(studio.design, fitting.shown)
+pub live can_save = @is_sound and not fitting.is_too_full
+pub live framing = fitting.product.framing(studio.design)
 
 pub fn is_crowded_out(start: Size) -> Bool { @built is some(built) and not built.has_grown[start] }

@@ -7,31 +7,32 @@ import ./resolution
 
 // That's 20 cm across, when it's printed at 300 dots to the inch.
 const picture_pixels = 2400.0
+const picture_density = picture_pixels / (2.0 * picture_reach)
 
-fn painted(scene: Scene) -> HTMLCanvasElement {
+fn painted(scene: Scene, density: F64) -> HTMLCanvasElement {
   canvas = document.create_element("canvas")
-  density = if scene.layout is none {
-    picture_pixels / (2.0 * picture_reach)
-  } else {
-    resolution.density
-  }
-
   scene.paint(canvas, density)
   canvas
 }
 
 // Returns none if the browser can't make it.
 pub fn png_of(scene: Scene) -> List<u8>? {
-  blob = try await painted(scene).blob("image/png")
-  png = (await blob.array_buffer() catch _ { return none }).list()
-  if scene.layout is none { png } else { resolution.recorded_in(png) }
+  match scene.product {
+    :picture => await encoded(painted(scene, picture_density))
+    :label(_) => resolution.recorded_in(try await encoded(painted(scene, resolution.density)))
+  }
+}
+
+fn encoded(canvas: HTMLCanvasElement) -> List<u8>? {
+  blob = try await canvas.blob("image/png")
+  (await blob.array_buffer() catch _ { return none }).list()
 }
 
 // Returns none if the browser can't make it, or if the scene is a picture and not a label.
 pub fn pdf_of(scene: Scene) -> List<u8>? {
-  cut = try scene.layout?.cut
-  label = await packed(painted(scene)) catch _ { return none }
-  pdf.sheet(scene.design.paper, cut, try label)
+  :label(layout) = scene.product else return none
+  label = await packed(painted(scene, resolution.density)) catch _ { return none }
+  pdf.sheet(scene.design.paper, layout.cut, try label)
 }
 
 fn packed(canvas: HTMLCanvasElement) -> Packed? {

@@ -1,10 +1,11 @@
-// Measures and paints the lettering of a jar or lid label.
+// The Jar and Lid formats: how a label is framed, and measuring and painting its lettering.
 import browser
 import ../rules/design { Backdrop }
-import ../rules/layout { FigureHeight, Line }
+import ../rules/layout { FigureHeight, Layout, full_scale }
 import ../rules/wording { Ink, Part, Passage, em }
+import ./framing { Framing }
+import ./name { name_color, serif }
 import ./pen { Pen, set_direction }
-import ./picture { serif }
 
 // Type is always measured and painted at this size, and scaled by the pen, since a browser spaces
 // its letters a little differently at each size. Much larger type is measured less exactly.
@@ -13,6 +14,18 @@ const font_pixels = 200.0
 // This leaves out the serif typefaces that have short, old-style figures.
 const lining = `"Palatino Linotype", Palatino, "Times New Roman", "Liberation Serif", serif`
 const sans = `"Helvetica Neue", Arial, "Liberation Sans", sans-serif`
+
+pub fn framing_of(layout: Layout) -> Framing {
+  Layout { cut, comb, .. } = layout
+  (width, height) = (F64(cut.width_with_bleed()), F64(cut.height_with_bleed()))
+  Framing {
+    width,
+    height,
+    x: width / 2.0 + F64(comb.x),
+    y: height / 2.0 + F64(comb.y),
+    scale: F64(comb.scale) / F64(full_scale),
+  }
+}
 
 fn font_of(part: Part) -> Text {
   match part {
@@ -23,11 +36,9 @@ fn font_of(part: Part) -> Text {
   }
 }
 
-table color_of(part: Part, backdrop: Backdrop) -> Str {
-  :name | :dark => "#ffd77a"
-  _     | :dark => "#f0c98c"
-  :name | _     => "#4a2206"
-  _     | _     => "#6e3a0c"
+fn color_of(part: Part, backdrop: Backdrop) -> Str {
+  if part == :name { return name_color(backdrop) }
+  if backdrop == :dark { "#f0c98c" } else { "#6e3a0c" }
 }
 
 pub fn measure(pen: Pen, passage: Passage, row: Str) -> Ink {
@@ -57,9 +68,9 @@ pub fn figure_height(pen: Pen) -> FigureHeight {
 }
 
 // The pen has to be in the label's coordinates.
-pub fn paint(pen: Pen, lines: [Line], backdrop: Backdrop) {
+pub fn paint_lettering(pen: Pen, layout: Layout, backdrop: Backdrop) {
   pen.text_align = :left
-  for line in lines {
+  for line in layout.lines {
     scale = F64(line.size) / font_pixels
     pen.save()
     pen.transform(scale, 0, 0, scale, line.x, line.y)

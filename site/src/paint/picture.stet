@@ -1,85 +1,46 @@
-// The Picture format: its size, its backdrop and its lettering.
+// The Picture format: the comb at its natural size, over any name and small print. Lengths are in
+// the comb's own units, from its middle.
 import browser
 import ../rules/design { Design }
 import ../rules/direction { direction_of }
-import ../rules/layout { Layout, full_scale }
-import ./pen { Pen, glow, set_direction }
+import ./framing { Framing }
+import ./name { name_color, serif }
+import ./pen { Pen, set_direction }
 
 // The picture reaches this far left, right and up from the middle of the comb.
 pub const picture_reach = 7600.0
+
+// Lettering makes it this much taller.
 const lettering_height = 2280.0
 
-pub const serif =
-  `"Iowan Old Style", "Palatino Linotype", Palatino, Georgia, "Liberation Serif", serif`
+const name_size = 1200.0
+const small_print_size = 520.0
 
-// The picture's height, divided by its width. It's square until there's lettering to make room for.
-fn tallness(design: Design) -> F64 {
-  is_bare = design.title.is_blank() and design.subtitle.is_blank()
-  if is_bare { 1.0 } else { 1.0 + lettering_height / (2.0 * picture_reach) }
-}
+// How far down each line's baseline is. A line that's alone sits between where the two would be.
+const name_baseline = 8150
+const small_print_baseline = 9050
+const lone_name_baseline = 8550
+const lone_small_print_baseline = 8350
 
-// The size of what's painted, and where the middle of the comb is from its top left, in hundredths
-// of a millimeter. The comb is `scale` times its natural size.
-pub data Framing { width: F64, height: F64, x: F64, y: F64, scale: F64 }
-
-// With no layout, it's a picture.
-pub fn Framing.new(design: Design, layout: Layout?) -> Framing {
+pub fn framing_of(design: Design) -> Framing {
   side = 2.0 * picture_reach
-  Layout { cut, comb, .. } = layout else return Framing {
-    width: side,
-    height: side * tallness(design),
-    x: picture_reach,
-    y: picture_reach,
-    scale: 1.0,
-  }
-
-  (width, height) = (F64(cut.width_with_bleed()), F64(cut.height_with_bleed()))
-  Framing {
-    width,
-    height,
-    x: width / 2.0 + F64(comb.x),
-    y: height / 2.0 + F64(comb.y),
-    scale: F64(comb.scale) / F64(full_scale),
-  }
+  is_bare = design.title.is_blank() and design.subtitle.is_blank()
+  tallness = if is_bare { 1.0 } else { 1.0 + lettering_height / side }
+  Framing { width: side, height: side * tallness, x: picture_reach, y: picture_reach, scale: 1.0 }
 }
 
-// Fills the whole comb, and more.
-pub fn cover(pen: Pen) {
-  pen.fill_rect(-picture_reach, -picture_reach, 2.0 * picture_reach, 3.0 * picture_reach)
-}
-
-pub fn paint_backdrop(pen: Pen, design: Design, framing: Framing) {
-  diagonal = framing.width.hypot(framing.height) / framing.scale
-  radius = if design.format == :picture { 12_000.0 } else { 0.8 * diagonal }
-  pen.fill_style = match design.backdrop {
-    :dark => glow(pen, 0.0, 0.0, radius, ["#6b3406", "#452004", "#1f0f04", "#120903"])
-    :paper => glow(pen, 0.0, 0.0, radius, ["#fff9e8", "#fdf4dc", "#f3e2ba"])
-    :clear => return
-  }
-
-  // This goes well past every edge, since the canvas is rounded to whole pixels.
-  pen.fill_rect(-diagonal, -diagonal, 2.0 * diagonal, 2.0 * diagonal)
-}
-
-// A picture's name and small print, under the comb.
+// The pen has to be in the comb's coordinates.
 pub fn paint_lettering(pen: Pen, design: Design) {
-  is_dark = design.backdrop == :dark
-  pen.fill_style = if is_dark { "#ffd77a" } else { "#4a2206" }
-  write_line(
-    pen,
-    design.title,
-    "normal",
-    1200.0,
-    if design.subtitle.is_blank() { 8550 } else { 8150 },
-  )
-  pen.fill_style = if is_dark { "#d9a760" } else { "#8a4f14" }
-  write_line(
-    pen,
-    design.subtitle,
-    "italic",
-    520.0,
-    if design.title.is_blank() { 8350 } else { 9050 },
-  )
+  (name_at, small_print_at) = if design.title.is_blank() or design.subtitle.is_blank() {
+    (lone_name_baseline, lone_small_print_baseline)
+  } else {
+    (name_baseline, small_print_baseline)
+  }
+
+  pen.fill_style = name_color(design.backdrop)
+  write_line(pen, design.title, "normal", name_size, name_at)
+  pen.fill_style = if design.backdrop == :dark { "#d9a760" } else { "#8a4f14" }
+  write_line(pen, design.subtitle, "italic", small_print_size, small_print_at)
 }
 
 // A long line is set smaller, so that it fits.

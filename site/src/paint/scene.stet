@@ -2,15 +2,26 @@
 import browser
 import math { tau }
 import ../rules/comb { Comb }
-import ../rules/design { Design }
+import ../rules/design { Backdrop, Design }
 import ../rules/layout { Layout }
 import ../rules/stores { Store }
 import ../rules/timeline { Progress, Stage }
 import ./cells
+import ./framing { Framing }
 import ./label
 import ./overlay
 import ./pen { Pen, add_polygon, glow }
-import ./picture { Framing, cover }
+import ./picture { picture_reach }
+
+// What the comb is made into.
+pub type Product = picture | label(Layout)
+
+pub fn Product.framing(self, design: Design) -> Framing {
+  match self {
+    :picture => picture.framing_of(design)
+    :label(layout) => label.framing_of(layout)
+  }
+}
 
 // The large parts are shared, since there's a new scene for each frame.
 pub data Scene {
@@ -18,48 +29,71 @@ pub data Scene {
   comb: Frozen<Comb>,
   stores: Frozen<List<Store>>,
   progress: Progress,
-  layout: Layout?,
+  product: Product,
 }
 
 // `density` is in pixels to a hundredth of a millimeter. Sizing the canvas also wipes it, and
 // resets its pen.
 pub fn Scene.paint(self, canvas: HTMLCanvasElement, density: F64) {
   pen = canvas.get_context("2d") else return
-  framing = Framing(@design, @layout)
+  framing = @product.framing(@design)
   canvas.width = (density * framing.width).round()
   canvas.height = (density * framing.height).round()
-  (middle_x, middle_y) = (density * framing.width / 2.0, density * framing.height / 2.0)
-  if @layout?.cut is some(:circle(_)) {
-    pen.arc(middle_x, middle_y, middle_x, 0, tau)
-    pen.clip()
-  }
+  match @product {
+    :picture => {
+      paint_comb(pen, self, framing, density, glow_radius: 12_000.0)
+      picture.paint_lettering(pen, @design)
+    }
+    :label(layout) => {
+      (middle_x, middle_y) = (density * framing.width / 2.0, density * framing.height / 2.0)
+      if layout.cut is :circle(_) {
+        pen.arc(middle_x, middle_y, middle_x, 0, tau)
+        pen.clip()
+      }
 
+      paint_comb(pen, self, framing, density, glow_radius: 0.8 * framing.diagonal())
+      pen.set_transform(density, 0, 0, density, middle_x, middle_y)
+      label.paint_lettering(pen, layout, @design.backdrop)
+    }
+  }
+}
+
+// Paints the comb on its backdrop, and leaves the pen in the comb's coordinates.
+fn paint_comb(pen: Pen, scene: Scene, framing: Framing, density: F64, glow_radius: F64) {
   scale = density * framing.scale
   pen.set_transform(scale, 0, 0, scale, density * framing.x, density * framing.y)
   pen.line_cap = :round
   pen.line_join = :round
 
-  picture.paint_backdrop(pen, @design, framing)
-  paint_halo(pen, self, scale)
+  paint_backdrop(pen, scene.design.backdrop, framing, glow_radius)
+  paint_halo(pen, scene, scale)
   pen.save()
-  trace_outline(pen, @comb)
+  trace_outline(pen, scene.comb)
   pen.clip()
-  paint_cells(pen, self)
+  paint_cells(pen, scene)
   paint_lamplight(pen)
-  if timeline.have_patches_met(@progress) {
-    if @design.marks_odd_cells { overlay.mark_odd_cells(pen, @comb.whole, @design.mark_style) }
+  if timeline.have_patches_met(scene.progress) {
+    if scene.design.marks_odd_cells {
+      overlay.mark_odd_cells(pen, scene.comb.whole, scene.design.mark_style)
+    }
 
-    if @design.traces_lines { overlay.trace_meeting_lines(pen, @comb.meeting_walls) }
+    if scene.design.traces_lines { overlay.trace_meeting_lines(pen, scene.comb.meeting_walls) }
   }
 
   pen.restore()
-  paint_rim(pen, @comb)
-  if @layout is some(layout) {
-    pen.set_transform(density, 0, 0, density, middle_x, middle_y)
-    label.paint(pen, layout.lines, @design.backdrop)
-  } else {
-    picture.paint_lettering(pen, @design)
+  paint_rim(pen, scene.comb)
+}
+
+fn paint_backdrop(pen: Pen, backdrop: Backdrop, framing: Framing, radius: F64) {
+  pen.fill_style = match backdrop {
+    :dark => glow(pen, 0.0, 0.0, radius, ["#6b3406", "#452004", "#1f0f04", "#120903"])
+    :paper => glow(pen, 0.0, 0.0, radius, ["#fff9e8", "#fdf4dc", "#f3e2ba"])
+    :clear => return
   }
+
+  // This goes well past every edge, since the canvas is rounded to whole pixels.
+  diagonal = framing.diagonal()
+  pen.fill_rect(-diagonal, -diagonal, 2.0 * diagonal, 2.0 * diagonal)
 }
 
 fn trace_outline(pen: Pen, comb: Comb) {
@@ -107,6 +141,11 @@ fn paint_lamplight(pen: Pen) {
   ])
   cover(pen)
   pen.global_composite_operation = :source_over
+}
+
+// Fills the whole comb, and more.
+fn cover(pen: Pen) {
+  pen.fill_rect(-picture_reach, -picture_reach, 2.0 * picture_reach, 3.0 * picture_reach)
 }
 
 fn paint_rim(pen: Pen, comb: Comb) {

@@ -1,7 +1,7 @@
 import random
 import ./design { Design }
 import ./examples { Example }
-import ./format { Measure }
+import ./format { Format, Measure }
 import ./helpers { fully_worded, typewritten }
 import ./outline { Outline }
 
@@ -59,6 +59,14 @@ test "a comb with no lettering reaches the margin" (
   across = outline.corners().map(corner => (comb.x + corner.x * comb.scale / 1000).abs()).max()
   down = outline.corners().map(corner => (comb.y + corner.y * comb.scale / 1000).abs()).max()
   expect (across else 0) > 49 * jar_width - 330 or (down else 0) > 49 * jar_height - 330
+}
+
+// The page counts on this, to show a label whose words don't fit.
+test "a comb by itself fits on the smallest labels, whatever its outline" {
+  (format, jar_width, jar_height) =
+    each((Format.lid, 40, 40), (Format.jar, 40, 40), (Format.jar, 40, 150), (Format.jar, 150, 40))
+  bare = Design { ..Example.three_ways.design(), format, jar_width, jar_height, lid_diameter: 40 }
+  expect arranged(Design { ..bare, outline: each(Outline.all) }) is not none
 }
 
 test "a lid of 60 has its comb over the name and the small print, whatever the outline" {

@@ -10,9 +10,9 @@ import ./pins { Pins }
 
 fn description() -> Text {
   comb = "A backlit honeycomb. Its outline is: {studio.design.outline.label}."
-  lines = fitting.shown?.lines else []
-  if lines.is_empty() { return comb }
-  "{comb} The label reads: {lines.map(line => line.text).join("\n")}"
+  :label(layout) = fitting.product else return comb
+  if layout.lines.is_empty() { return comb }
+  "{comb} The label reads: {layout.lines.map(line => line.text).join("\n")}"
 }
 
 // A start can be outside the outline, and so off a label's edge. This is how much room to leave in
@@ -26,7 +26,7 @@ pub view Easel(shows_pins: Bool) {
   var pixels = 0
 
   task repaint {
-    restart on @pixels, studio.design, playback.progress, fitting.shown
+    restart on @pixels, studio.design, playback.progress, fitting.product
 
     await next_draw()
     canvas = document.element("canvas#picture")
@@ -50,7 +50,7 @@ pub view Easel(shows_pins: Bool) {
   <div
     class="easel"
     class.see-through={studio.design.backdrop == :clear}
-    class.round={studio.design.format == :lid}
+    class.round={fitting.product is :label(layout) and layout.cut is :circle(_)}
     style.--tallness={hive.framing.height / hive.framing.width}
     style.--room-across={room_for_pins(hive.framing.width, hive.framing.x)}
     style.--room-down={room_for_pins(hive.framing.height, hive.framing.y)}
@@ -61,7 +61,7 @@ pub view Easel(shows_pins: Bool) {
       aria-label={description()}
       on.mount={await watch_size(element)}
     ></canvas>
-    if fitting.shown is not none {
+    if fitting.product is :label(_) {
       <div
         class="cut-line"
         class.on-dark={studio.design.backdrop == :dark}
@@ -71,7 +71,7 @@ pub view Easel(shows_pins: Bool) {
     if shows_pins { <Pins/> }
     if not hive.is_sound {
       <p role="alert">"This comb's walls don't fit together. Move a start a little, or undo."</p>
-    } else if not fitting.is_fitted {
+    } else if fitting.is_too_full {
       <p role="alert">"This doesn't all fit. Try a larger label, or fewer words."</p>
     }
   </div>

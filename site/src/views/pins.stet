@@ -1,6 +1,7 @@
 // The pins lie over the canvas as buttons, so they work by keyboard and are never in a saved
 // picture.
 import icons { Icon }
+import ../fitting
 import ../hive
 import ../input/dragging
 import ../input/keys
@@ -23,7 +24,7 @@ pub view Pins() {
   <div
     id={presses.layer_id}
     class="pins"
-    class.on-label={studio.design.format != :picture}
+    class.on-label={fitting.product is :label(_)}
     style.--comb-millimeter="{offset(0.0, units_per_mm)}cqw"
     role="presentation"
   >

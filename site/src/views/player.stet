@@ -1,7 +1,7 @@
 import icons { Icon }
+import ../fitting
 import ../playback
 import ../rules/timeline { Stage }
-import ../studio
 
 pub view Player(edit shows_pins: Bool) {
   stage = timeline.stage_at(playback.progress)
@@ -16,7 +16,7 @@ pub view Player(edit shows_pins: Bool) {
 
   hint = if @shows_pins {
     "Click the comb to add a start. Drag a pin to move it, or its lever to tilt it."
-  } else if studio.design.format == :picture {
+  } else if fitting.product is :picture {
     "This is the picture as it will be saved."
   } else {
     "The dashed line shows the cut, and isn't saved."

@@ -1,9 +1,10 @@
+import ../fitting
 import ../rules/paper { Paper, boxes }
 import ../studio
 
 pub view Printing() {
-  cut = studio.design.cut() else return
-  count = boxes(studio.design.paper, cut).size
+  :label(layout) = fitting.product else return
+  count = boxes(studio.design.paper, layout.cut).size
 
   <section>
     <h2>"Sheet"</h2>
@@ -26,7 +27,7 @@ pub view Printing() {
       "Print it at actual size, and not to fit the page."
     </small>
     <small>
-      if cut is :circle(_) {
+      if layout.cut is :circle(_) {
         "Cut just inside each gray ring."
       } else {
         "Cut in line with the gray ticks."

@@ -2,6 +2,7 @@ import browser
 import icons { Icon }
 import widgets/toasts
 import ../files/saving
+import ../fitting
 import ../hive
 import ../rules/design { file_name }
 import ../rules/link
@@ -72,7 +73,7 @@ pub view Toolbar() {
       <Icon name={icons.download}/>"Save picture"
     </button>
     <button
-      disabled={not hive.can_save or studio.design.format == :picture}
+      disabled={not hive.can_save or fitting.product is :picture}
       aria-busy={save_sheet.running}
       on.click={save_sheet()}
     >
