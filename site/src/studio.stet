@@ -8,14 +8,27 @@ import ./rules/design { Design }
 import ./rules/examples { Example }
 import ./rules/link
 
-// What this tab shows, and what the browser has saved as far as this tab knows. They differ when a
-// link is opened or another tab has saved. Taking back an edit puts both of them back. If nobody
-// had saved anything, `saved` is only a stand-in.
-data Step { shown: Design, saved: Design, is_stand_in: Bool = false }
+// The browser keeps one design. This stands in for it until somebody saves one.
+const stand_in = Example.three_ways.design()
+live slot = storage.slot("design", stand_in)
+
+// What this tab shows, and the design that somebody has saved, as far as this tab knows. They
+// differ when a link is opened or another tab has saved. Taking back an edit puts both of them
+// back.
+data Step { shown: Design, saved: Design? }
 
 fn step_of(design: Design) -> Step { Step { shown: design, saved: design } }
 
-live slot = storage.slot("design", Example.three_ways.design())
+// What the slot holds at this step.
+fn Step.stored(self) -> Design { @saved else stand_in }
+
+// The saved design, unless it's the one that's showing.
+fn Step.unseen(self) -> Design? {
+  if @saved == @shown { none } else { @saved }
+}
+
+// Another tab may save before this one's first edit, so it's left to that edit to find out whether
+// anybody has.
 var now = Step { shown: linked_design() else @slot.value, saved: @slot.value }
 pub live design = @now.shown
 
@@ -49,39 +62,50 @@ task welcome_link {
   }
 }
 
-// This is the only place that saves. It never replaces a design that this tab doesn't know of, and
-// it warns if it replaces one that wasn't showing, or that a gesture only passed through.
+// Warns if it replaces a saved design that wasn't showing. That goes by how things were as the
+// gesture began, so it's no excuse that the gesture has passed through that design since.
 fn go_to(step: Step) {
-  (known, start) = (@now.saved, @before_gesture else @now)
+  unseen = (@before_gesture else @now).unseen()
+  known = @now.stored()
   @now = step
-  if step.saved == known { return }
-  is_replaced = @slot.change(it => {
-    if it != known { return false }
-    it = step.saved
+  if save(step.stored(), in_place_of: known) and known == unseen { warn_of_replacing() }
+}
+
+// This is the only place that saves. It never replaces a design that this tab doesn't know of, and
+// returns whether it replaced one.
+fn save(wanted: Design, in_place_of: Design) -> Bool {
+  if wanted == in_place_of { return false }
+  @slot.change(it => {
+    if it != in_place_of { return false }
+    it = wanted
     true
   })
-
-  if is_replaced and known == start.saved and known != start.shown and not start.is_stand_in {
-    warn_of_replacing()
-  }
 }
 
 fn warn_of_replacing() {
   warning = "This replaces the comb that you had saved. Undo leads back to it, until you leave."
-  if Window.find(".toast", "").any(((text, _)) => text.contains(warning)) { return }
-  toasts.show(warning, kind: :warning)
+  if not is_toast_showing(warning) { toasts.show(warning, kind: :warning) }
 }
 
-// An edit is about to replace the saved design. If another tab saved it, Undo gets a step to it.
+// A toast can be dismissed at any time, and `toasts.show` doesn't say when it has gone. So only the
+// page knows.
+fn is_toast_showing(wording: Str) -> Bool {
+  Window.find(".toast", "").any(((text, _)) => text.contains(wording))
+}
+
+// An edit is about to replace the saved design, so this finds out what that is by now. If another
+// tab saved it, Undo gets a step to it.
 fn catch_up() {
   @slot.read_again()
-  if @slot.value != @now.saved {
+  if @slot.value != @now.stored() {
     finish_gesture()
     @history.record(step_of(@slot.value))
-    @now = Step { shown: @design, saved: @slot.value }
+  } else if @now.saved is none {
+    // Taking back a first edit stores the stand-in, which doesn't make it anybody's design.
+    return
   }
 
-  if @slot.found is none { @now.is_stand_in = true }
+  @now.saved = @slot.found
 }
 
 // Makes a change that's a step by itself.
