@@ -1,7 +1,7 @@
+import ./foundation { Site }
 import ./plan { frame_reach }
 import ./point { Point }
 import ./polygon
-import ./sheet { Site }
 
 // One face of a wall. A cell's sides run clockwise, so its neighbor has the same one reversed.
 pub data Side { from: Point, to: Point }

@@ -1,7 +1,7 @@
 // Each start spreads its own lattice of hexagons, all at the same pace, until it runs out of room.
+import ./foundation { Foundation, Site }
 import ./plan { Plan, Start, frame_reach }
 import ./point { Length, Point }
-import ./sheet { Sheet, Site }
 
 // A place in a patch's lattice, in steps from its start along two axes that are 60 degrees apart.
 data Slot { patch: Size, along: Int = 0, across: Int = 0 }
@@ -14,11 +14,11 @@ const steps = [(1, 0), (0, 1), (-1, 1), (-1, 0), (0, -1), (1, -1)]
 // The patches grow this many cells past the frame, so that every cell in it has all its neighbors.
 const overgrowth = 4
 
-pub fn grow(plan: Plan) -> Sheet {
+pub fn grow(plan: Plan) -> Foundation {
   claim result.ground.least_width == plan.least_width()
 
-  var sheet = Sheet(plan)
-  limit = frame_reach + overgrowth * sheet.widest
+  var foundation = Foundation(plan)
+  limit = frame_reach + overgrowth * foundation.widest
   first_slots = List.filled_by(plan.starts.size, patch => Slot { patch })
   var seen = Set.of(first_slots)
   var jobs = Heap.of(first_slots.map(slot => Job { time: 0.0, slot }), is_sooner)
@@ -28,7 +28,7 @@ pub fn grow(plan: Plan) -> Sheet {
     width = plan.width(start.size)
     at = job.slot.center(start, width)
     if not at.is_within(limit) { continue }
-    if not sheet.add(at, Site { patch: job.slot.patch, width, born: job.time }) { continue }
+    if not foundation.add(at, Site { patch: job.slot.patch, width, born: job.time }) { continue }
 
     for (along, across) in steps {
       slot = Slot { ..job.slot, along: job.slot.along + along, across: job.slot.across + across }
@@ -38,7 +38,7 @@ pub fn grow(plan: Plan) -> Sheet {
     }
   }
 
-  sheet
+  foundation
 }
 
 // In a tie, the earlier start gets the room.

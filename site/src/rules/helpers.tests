@@ -5,14 +5,16 @@ import ./cell { Cell }
 import ./comb { Comb }
 import ./design { Design }
 import ./examples { Example }
+import ./foundation { Foundation }
 import ./mesh { Mesh }
 import ./outline { Outline }
 import ./plan { Plan, Spot, Start }
 import ./point { Point, turn }
-import ./sheet { Sheet }
 import ./wording { Ink }
 
-pub fn mesh_of(sheet: Sheet) -> Mesh { Mesh.of(sheet) else panic("the walls don't match up") }
+pub fn mesh_of(foundation: Foundation) -> Mesh {
+  Mesh.of(foundation) else panic("the walls don't match up")
+}
 
 pub fn built_from(plan: Plan, outline: Outline, round: Size) -> Built {
   builder.build(plan, outline, round) else panic("the walls don't match up")

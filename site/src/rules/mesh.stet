@@ -1,10 +1,10 @@
 // A mesh is the cells of a comb with their walls. The geometry proposes each cell by itself, and
 // they only become a mesh if they're found to fit together.
 import ./cell { Cell, Side }
+import ./foundation { Foundation }
 import ./neighbors { ring_around }
 import ./plan { frame_reach }
 import ./point { Length }
-import ./sheet { Sheet }
 
 pub type Mesh { pub readonly cells: List<Cell>, owners: Map<Side, Size> }
   // Every inner wall belongs to exactly two cells.
@@ -41,21 +41,21 @@ spec fn are_owners(owners: Map<Side, Size>, cells: [Cell]) -> Bool {
 
 // Raises the walls of all the cells that reach into the frame. Returns none if a cell in the frame
 // isn't surrounded, or if the cells don't fit together.
-pub fn Mesh.of(sheet: Sheet) -> Mesh? {
-  claim if result is some(mesh) { are_raised_from(sheet, mesh.cells) }
+pub fn Mesh.of(foundation: Foundation) -> Mesh? {
+  claim if result is some(mesh) { are_raised_from(foundation, mesh.cells) }
 
-  join(try raise_cells(sheet))
+  join(try raise_cells(foundation))
 }
 
 // Each center in the frame has its cell, no cell is made up, and none is there twice.
-pub spec fn are_raised_from(sheet: Sheet, cells: [Cell]) -> Bool {
-  (every center in sheet.ground.centers {
+pub spec fn are_raised_from(foundation: Foundation, cells: [Cell]) -> Bool {
+  (every center in foundation.ground.centers {
     if center.is_within(frame_reach) {
       any cell in cells { cell.center == center }
     }
   })
-    and (every cell in cells { sheet.ground.centers.has(cell.center) })
-    and are_apart(cells, sheet.ground.least_width)
+    and (every cell in cells { foundation.ground.centers.has(cell.center) })
+    and are_apart(cells, foundation.ground.least_width)
 }
 
 pub spec fn are_apart(cells: [Cell], least_width: Length) -> Bool {
@@ -64,20 +64,20 @@ pub spec fn are_apart(cells: [Cell], least_width: Length) -> Bool {
   }
 }
 
-fn raise_cells(sheet: Sheet) -> List<Cell>? {
-  claim if result is some(raised) { are_raised_from(sheet, raised) }
+fn raise_cells(foundation: Foundation) -> List<Cell>? {
+  claim if result is some(raised) { are_raised_from(foundation, raised) }
 
   var cells = List<Cell>()
-  for id, center in sheet.ground.centers {
+  for id, center in foundation.ground.centers {
     invariant every cell in cells {
-      any earlier in 0..id { sheet.ground.centers[earlier] == cell.center }
+      any earlier in 0..id { foundation.ground.centers[earlier] == cell.center }
     }
 
-    invariant are_apart(cells, sheet.ground.least_width)
+    invariant are_apart(cells, foundation.ground.least_width)
 
-    if not sheet.is_near_frame(id) { continue }
+    if not foundation.is_near_frame(id) { continue }
     is_in_frame = center.is_within(frame_reach)
-    ring = ring_around(sheet, id) else {
+    ring = ring_around(foundation, id) else {
       if is_in_frame { return none }
 
       // If this one reaches into the frame, `join` finds a wall there with only one cell.
@@ -86,7 +86,7 @@ fn raise_cells(sheet: Sheet) -> List<Cell>? {
 
     corners = ring.corners()
     if is_in_frame or corners.any(corner => corner.is_within(frame_reach)) {
-      cells.push(Cell(sheet.sites[id], center, corners))
+      cells.push(Cell(foundation.sites[id], center, corners))
     }
   }
 

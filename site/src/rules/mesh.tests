@@ -1,10 +1,10 @@
 import random
+import ./foundation { Site }
 import ./helpers { mesh_of, narrowest_width, scattered_plan }
 import ./plan { CellSize, Plan, Spot, Start, Tilt }
 import ./point { Point, turn }
 import ./polygon
 import ./seams
-import ./sheet { Site }
 
 fn cell_of(patch: Size, corners: [(Int, Int)]) -> Cell {
   Cell(Site { patch, width: 540, born: 0.0 }, Point(0, 0), corners.map(((x, y)) => Point(x, y)))
@@ -30,25 +30,25 @@ test "no cells, or cells with no inner wall, aren't a mesh" {
 }
 
 // The cells of one patch that are closer than `reach` to its start.
-fn patch_within(reach: Length) -> Sheet {
+fn patch_within(reach: Length) -> Foundation {
   plan = Plan { starts: [Start { at: Spot(0, 0) }] }
   grown = seams.build(plan)[0]
-  var sheet = Sheet(plan)
+  var foundation = Foundation(plan)
   for id in grown.ground.near(Point(0, 0), reach) {
-    expect sheet.add(grown.ground.centers[id], grown.sites[id])
+    expect foundation.add(grown.ground.centers[id], grown.sites[id])
   }
 
-  sheet
+  foundation
 }
 
-test "a sheet that stops short of the frame is refused, and no cell is quietly left out" {
+test "a foundation that stops short of the frame is refused, and no cell is quietly left out" {
   // The cells on the edge of these have no ring, and the first has no cells at all.
   for reach in [0, 1, 600, 3000, 9000] { expect Mesh.of(patch_within(reach)) is none }
   expect raise_cells(patch_within(3000)) is none
 
-  sheet = patch_within(10_500)
-  centers = mesh_of(sheet).cells.map(cell => cell.center)
-  expect sheet.ground.centers.all(center => centers.has(center) or not center.is_within(6500))
+  foundation = patch_within(10_500)
+  centers = mesh_of(foundation).cells.map(cell => cell.center)
+  expect foundation.ground.centers.all(center => centers.has(center) or not center.is_within(6500))
 }
 
 // Each of these checks a rule of the brief against the shapes that are drawn, and nothing else.
@@ -126,15 +126,15 @@ fn near_meeting_lines(mesh: Mesh) -> List<Bool> {
 
 // The centers of the cells that are away from the lines as the patches first met. Relaxing can
 // shift a line by a cell, so it isn't measured again afterward.
-fn away_from_meeting_lines(sheet: Sheet) -> Set<Point> {
-  mesh = mesh_of(sheet)
+fn away_from_meeting_lines(foundation: Foundation) -> Set<Point> {
+  mesh = mesh_of(foundation)
   is_near_line = near_meeting_lines(mesh)
   var centers = Set<Point>()
   for id, cell in mesh.cells {
     // A line can also pass just outside the frame, where the mesh doesn't show it.
-    is_well_inside = cell.center.is_within(frame_reach - 3 * sheet.widest)
-    nearby = sheet.ground.near(cell.center, 4 * sheet.widest)
-    is_alone = nearby.all(other => sheet.sites[other].patch == cell.site.patch)
+    is_well_inside = cell.center.is_within(frame_reach - 3 * foundation.widest)
+    nearby = foundation.ground.near(cell.center, 4 * foundation.widest)
+    is_alone = nearby.all(other => foundation.sites[other].patch == cell.site.patch)
     if is_alone or (is_well_inside and not is_near_line[id]) { centers.add(cell.center) }
   }
 
@@ -143,15 +143,15 @@ fn away_from_meeting_lines(sheet: Sheet) -> Set<Point> {
 
 // Returns how many cells were far enough from a meeting line to be checked for being regular.
 fn expect_rules(plan: Plan, round: Size, least_bend: F64 = plain_bend) -> Int {
-  sheets = seams.build(plan)
-  mesh = mesh_of(sheets[round])
+  foundations = seams.build(plan)
+  mesh = mesh_of(foundations[round])
   expect_tiling(mesh)
   for cell in mesh.cells {
     expect_plain_sides(cell, plan, round, least_bend)
     expect_minimum_size(cell, plan)
   }
 
-  away = away_from_meeting_lines(sheets[0])
+  away = away_from_meeting_lines(foundations[0])
   regular = mesh.cells.filter(cell => away.has(cell.center))
   expect regular.size == away.size
   for cell in regular { expect_regular(cell, plan) }

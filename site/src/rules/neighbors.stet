@@ -1,7 +1,7 @@
 // Finds the cells that share a wall with a cell. They're its neighbors in the Delaunay
 // triangulation, where three cells meet if the circle through their centers has no other in it.
+import ./foundation { Foundation }
 import ./point { Point, turn }
-import ./sheet { Sheet }
 import ./triangle { Triangle }
 
 // A cell's neighbors, clockwise. There's a triangle for each one and the one after it.
@@ -9,13 +9,13 @@ pub data Ring { neighbors: List<Size> = [], triangles: List<Triangle> = [] }
 
 pub fn Ring.corners(self) -> List<Point> { @triangles.map(triangle => triangle.corner()) }
 
-// Returns none for a cell on the sheet's open edge, which isn't surrounded.
-pub fn ring_around(sheet: Sheet, id: Size) -> Ring? {
-  center = sheet.ground.centers[id]
+// Returns none for a cell on the foundation's open edge, which isn't surrounded.
+pub fn ring_around(foundation: Foundation, id: Size) -> Ring? {
+  center = foundation.ground.centers[id]
 
   // The first search is enough for a cell that's nearly regular.
-  for reach in [sheet.sites[id].width * 3 / 2, sheet.widest * 2, sheet.widest * 6] {
-    ring = wrap(sheet.ground.centers, id, sheet.ground.near(center, reach)) else continue
+  for reach in [foundation.sites[id].width * 3 / 2, foundation.widest * 2, foundation.widest * 6] {
+    ring = wrap(foundation.ground.centers, id, foundation.ground.near(center, reach)) else continue
 
     // A circle that pokes out of the search could have a center in it that wasn't found.
     if ring.triangles.all(triangle => center.is_closer_than(reach * 49 / 100, triangle.hollow())) {

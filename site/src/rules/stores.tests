@@ -1,4 +1,4 @@
-import ./sheet { Site }
+import ./foundation { Site }
 
 // Ten cells in a row, 10 mm apart, from x = 0.
 const row =

@@ -1,4 +1,4 @@
-// A sheet is a comb that's being built. Its cells have centers, but no walls yet.
+// A foundation is a comb that's being built. Its cells have centers, but no walls yet.
 import ./ground { Ground }
 import ./plan { Plan, Squeeze, frame_reach }
 import ./point { Length, Point }
@@ -12,7 +12,7 @@ pub data Site {
   born: F64,
 }
 
-pub type Sheet {
+pub type Foundation {
   pub readonly ground: Ground,
   pub readonly sites: List<Site>,
   squeeze: Squeeze,
@@ -20,21 +20,21 @@ pub type Sheet {
 }
   claim @sites.size == @ground.centers.size
 
-pub fn Sheet.new(plan: Plan) -> Sheet {
+pub fn Foundation.new(plan: Plan) -> Foundation {
   claim result.ground.least_width == plan.least_width()
 
   has_drones = plan.starts.any(start => start.size == :drone)
   widest = plan.width(if has_drones { :drone } else { :worker })
-  Sheet { ground: Ground(plan.least_width()), sites: [], squeeze: plan.squeeze, widest }
+  Foundation { ground: Ground(plan.least_width()), sites: [], squeeze: plan.squeeze, widest }
 }
 
 // Cells that are farther out than this are only there to surround the others.
-pub fn Sheet.is_near_frame(self, id: Size) -> Bool {
+pub fn Foundation.is_near_frame(self, id: Size) -> Bool {
   @ground.centers[id].is_within(frame_reach + 2 * @widest)
 }
 
 // Adds a cell if there's room, and returns whether there was.
-pub fn Sheet.add(edit self, at: Point, site: Site) -> Bool {
+pub fn Foundation.add(edit self, at: Point, site: Site) -> Bool {
   claim @ground.least_width == old @ground.least_width
   claim @ground.centers == if result { old @ground.centers + [at] } else { old @ground.centers }
 
@@ -56,7 +56,7 @@ fn room_between(a: Length, b: Length, squeeze: Squeeze) -> Length {
 }
 
 // Moves a cell, unless that would leave it or another with less than the minimum room.
-pub fn Sheet.nudge(edit self, id: Size, to: Point) {
+pub fn Foundation.nudge(edit self, id: Size, to: Point) {
   require id < @sites.size
   claim @ground.least_width == old @ground.least_width and @sites.size == old @sites.size
   claim identical(@sites, old @sites)
