@@ -3,7 +3,7 @@ import json
 import random
 import test_tabs { BrowserTab, wait }
 import ./bees { Bees }
-import ./rules/design { Design, Line }
+import ./rules/design { Design, Phrase }
 import ./rules/examples { Example }
 import ./rules/link
 import ./testing/hand { Hand, mouse_on }
@@ -289,7 +289,7 @@ test "Three ways is warned of like any other design, if another tab has saved it
 
 type Move = rename | cancel_drag | undo | redo | save_elsewhere | open_link
 
-fn named(title: Line) -> Design { Design { ..Example.three_ways.design(), title } }
+fn named(title: Phrase) -> Design { Design { ..Example.three_ways.design(), title } }
 
 fn saved_name(tab: BrowserTab) -> Text { saved_design(tab).title }
 
@@ -308,7 +308,7 @@ fn expect_way_back(tab: BrowserTab, name: Str, there: Str, back: Str) {
   expect (tab.value("Name"), saved_name(tab)) == (shown, saved)
 }
 
-fn expect_nothing_lost(tab: BrowserTab, move: Move, new_name: Line, is_heard: Bool) {
+fn expect_nothing_lost(tab: BrowserTab, move: Move, new_name: Phrase, is_heard: Bool) {
   before = saved_name(tab)
   match move {
     :rename => {

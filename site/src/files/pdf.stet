@@ -2,7 +2,7 @@
 // box. A PDF measures in points, from the paper's bottom left.
 import ../rules/format { Cut }
 import ../rules/layout { Area }
-import ../rules/paper { Mark, Paper, boxes, is_turned, mark_thickness, marks }
+import ../rules/paper { Guide, Paper, boxes, guide_thickness, guides, is_turned }
 
 // `colors` has three bytes for each dot and `opacities` has one, and zlib has packed them both.
 pub data Packed { width: Int, height: Int, colors: List<u8>, opacities: List<u8> }
@@ -43,9 +43,9 @@ fn drawing(paper: Paper, cut: Cut) -> Text {
   }
 
   // This gray shows on every backdrop, and on bare paper.
-  steps.add("0.55 g\n0.55 G\n{step([mark_thickness], "w")}")
-  for mark in marks(paper, cut) {
-    steps.add(match mark {
+  steps.add("0.55 g\n0.55 G\n{step([guide_thickness], "w")}")
+  for guide in guides(paper, cut) {
+    steps.add(match guide {
       :tick(Area { left, top, right, bottom }) =>
         step([left, paper.height - bottom, right - left, bottom - top], "re") + "f\n"
       :ring(x, y, radius) => circle(x, paper.height - y, radius) + "s\n"

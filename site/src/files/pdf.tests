@@ -27,12 +27,12 @@ test "on Letter, the first lid of 60 is centered 43.95 mm across and 43.7 down" 
 
 fn mm(length: Int) -> F64 { F64(length) / 100.0 }
 
-test "the page has a label in each box and each mark in its place, and nothing else" (
+test "the page has a label in each box and each guide in its place, and nothing else" (
   paper: Paper,
   cut: Cut,
 ) {
   page = printed(paper, cut)
-  expect page.labels.size == boxes(paper, cut).size and page.paths.size == marks(paper, cut).size
+  expect page.labels.size == boxes(paper, cut).size and page.paths.size == guides(paper, cut).size
   for i, box in boxes(paper, cut) {
     (a, b, c) = (page.labels[i].top_left, page.labels[i].top_right, page.labels[i].bottom_left)
     expect (b.x - a.x).hypot(b.y - a.y).is_near(mm(cut.width() + 400), 0.01)
@@ -41,9 +41,9 @@ test "the page has a label in each box and each mark in its place, and nothing e
       or c.is_at(mm(box.left), mm(box.top)) and b.is_at(mm(box.right), mm(box.bottom))
   }
 
-  for i, mark in marks(paper, cut) {
+  for i, guide in guides(paper, cut) {
     path = page.paths[i]
-    match mark {
+    match guide {
       :tick(tick) => expect path[0].is_at(mm(tick.left), mm(tick.top))
         and path[1].is_at(mm(tick.right), mm(tick.bottom))
       :ring(x, y, radius) => {

@@ -14,7 +14,7 @@ pub data Comb {
   meeting_walls: List<Side>,
 }
 
-type Placement = inside | crossed | outside
+type Containment = inside | crossed | outside
 
 pub fn Comb.new(mesh: Mesh, take outline: List<Point>) -> Comb {
   claim result.outline == outline
@@ -30,10 +30,10 @@ pub fn Comb.new(mesh: Mesh, take outline: List<Point>) -> Comb {
 
   var whole = List<Cell>(), cut = List<Cell>()
   for id, cell in mesh.cells {
-    invariant identical(whole, placed(mesh.cells[..id], outline, :inside))
-    invariant identical(cut, placed(mesh.cells[..id], outline, :crossed))
+    invariant identical(whole, those_that_are(mesh.cells[..id], outline, :inside))
+    invariant identical(cut, those_that_are(mesh.cells[..id], outline, :crossed))
 
-    match placement(cell, outline) {
+    match containment(cell, outline) {
       :inside => whole.push(cell)
       :crossed => cut.push(cell)
       :outside => {}
@@ -87,7 +87,7 @@ spec fn is_in_both(point: Point, outline: [Point]) -> Bool {
   point.is_within(frame_reach) and polygon.contains(outline, point)
 }
 
-fn placement(cell: Cell, outline: [Point]) -> Placement {
+fn containment(cell: Cell, outline: [Point]) -> Containment {
   claim if cell.corners.any(corner => polygon.contains(outline, corner)) { result != :outside }
   claim if result == :inside {
     cell.corners.all(corner => polygon.contains(outline, corner))
@@ -105,12 +105,12 @@ pub fn Comb.contains(self, point: Point) -> Bool { polygon.contains(@outline, po
 
 // The rest of this file is the proof that cutting keeps the mesh's rules.
 
-spec fn placed(cells: [Cell], outline: [Point], wanted: Placement) -> [Cell] {
-  cells.filter(cell => placement(cell, outline) == wanted)
+spec fn those_that_are(cells: [Cell], outline: [Point], wanted: Containment) -> [Cell] {
+  cells.filter(cell => containment(cell, outline) == wanted)
 }
 
 spec fn kept(cells: [Cell], outline: [Point]) -> [Cell] {
-  placed(cells, outline, :inside) + placed(cells, outline, :crossed)
+  those_that_are(cells, outline, :inside) + those_that_are(cells, outline, :crossed)
 }
 
 proof fn cutting_keeps_cells(cells: [Cell], outline: [Point]) {

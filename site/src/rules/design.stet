@@ -31,8 +31,9 @@ pub table MarkStyle | label: Str {
 
 pub MarkStyle is Json
 
-pub const longest_line = 60
-pub type Line = Text where it.char_count() <= longest_line
+// What can be typed as the name, the small print or the batch.
+pub const longest_phrase = 60
+pub type Phrase = Text where it.char_count() <= longest_phrase
 
 pub const longest_producer = 120
 pub type Producer = Text where it.char_count() <= longest_producer
@@ -46,15 +47,15 @@ pub data Design {
   mark_style: MarkStyle = :numbered,
   traces_lines: Bool = false,
   backdrop: Backdrop = :dark,
-  title: Line = "",
-  subtitle: Line = "",
+  title: Phrase = "",
+  subtitle: Phrase = "",
   format: Format = :picture,
   jar_width: Measure = 90,
   jar_height: Measure = 60,
   lid_diameter: Measure = 60,
   weight: Grams? = none,
   producer: Producer = "",
-  batch: Line = "",
+  batch: Phrase = "",
   paper: Paper = :a4,
 }
 

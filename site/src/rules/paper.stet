@@ -85,10 +85,11 @@ spec fn most_boxes(paper: Paper, width: Int, height: Int) -> Int {
   ((paper.width - 2000) / (width + 400)) * ((paper.height - 2000) / (height + 400))
 }
 
-// A tick is a thin rectangle. A ring is a line as thick as a tick, and this is its middle.
-pub type Mark = tick(Area) | ring(x: Int, y: Int, radius: Int)
+// A guide shows where to cut. A tick is a thin rectangle. A ring is a line as thick as a tick, and
+// this is its middle.
+pub type Guide = tick(Area) | ring(x: Int, y: Int, radius: Int)
 
-pub const mark_thickness = 16
+pub const guide_thickness = 16
 
 // A ring is cut just inside its line.
 const ring_clearance = 20
@@ -97,16 +98,16 @@ const ring_clearance = 20
 const clearance = 50
 const tick_in_margin = 450
 
-pub fn marks(paper: Paper, cut: Cut) -> List<Mark> {
+pub fn guides(paper: Paper, cut: Cut) -> List<Guide> {
   if cut is :circle(_) {
     radius = cut.width() / 2 + ring_clearance
     return boxes(paper, cut)
-      .map(box => Mark.ring((box.left + box.right) / 2, (box.top + box.bottom) / 2, radius))
+      .map(box => Guide.ring((box.left + box.right) / 2, (box.top + box.bottom) / 2, radius))
   }
 
   Grid { columns, rows } = grid_for(paper, cut)
-  ticks(columns, rows).map(area => Mark.tick(area))
-    + ticks(rows, columns).map(area => Mark.tick(Area {
+  ticks(columns, rows).map(area => Guide.tick(area))
+    + ticks(rows, columns).map(area => Guide.tick(Area {
       left: area.top,
       top: area.left,
       right: area.bottom,
@@ -123,9 +124,9 @@ fn ticks(columns: Run, rows: Run) -> List<Area> {
     for column in 0..columns.count {
       for x in [columns.edge(column) + bleed, columns.edge(column + 1) - bleed] {
         found.push(Area {
-          left: x - mark_thickness / 2,
+          left: x - guide_thickness / 2,
           top,
-          right: x + mark_thickness / 2,
+          right: x + guide_thickness / 2,
           bottom,
         })
       }

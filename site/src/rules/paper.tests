@@ -32,15 +32,15 @@ test "labels are turned only if more then fit" {
 
 test "A4 holds 8 lids of 60, and Letter holds 12" {
   expect boxes(:a4, :circle(60)).size == 8 and boxes(:letter, :circle(60)).size == 12
-  expect marks(:letter, :circle(60))[0] == :ring(4395, 4370, 3020)
+  expect guides(:letter, :circle(60))[0] == :ring(4395, 4370, 3020)
 }
 
-test "every mark is on the paper, 5 mm from its edges, and outside every cut" (
+test "every guide is on the paper, 5 mm from its edges, and outside every cut" (
   paper: Paper,
   cut: Cut,
 ) {
-  for mark in marks(paper, cut) {
-    match mark {
+  for guide in guides(paper, cut) {
+    match guide {
       :tick(tick) => {
         expect tick.left >= 500 and tick.right <= paper.width - 500
         expect tick.top >= 500 and tick.bottom <= paper.height - 500
@@ -54,7 +54,7 @@ test "every mark is on the paper, 5 mm from its edges, and outside every cut" (
       :ring(x, y, radius) => for label in cuts_of(paper, cut) {
         apart =
           F64((label.left + label.right) / 2 - x).hypot(F64((label.top + label.bottom) / 2 - y))
-        expect (apart - F64(radius)).abs() > F64(cut.width() / 2 + mark_thickness)
+        expect (apart - F64(radius)).abs() > F64(cut.width() / 2 + guide_thickness)
       }
     }
   }
@@ -64,7 +64,7 @@ test "every edge of every cut has a tick in line with it at both ends, or else a
   paper: Paper,
   cut: Cut,
 ) {
-  all = marks(paper, cut)
+  all = guides(paper, cut)
   for label in cuts_of(paper, cut) {
     if cut is :circle(_) {
       (x, y) = ((label.left + label.right) / 2, (label.top + label.bottom) / 2)
@@ -80,6 +80,8 @@ test "every edge of every cut has a tick in line with it at both ends, or else a
   }
 }
 
-fn is_ticked(all: [Mark], x: Int, y: Int) -> Bool {
-  all.any(mark => mark is :tick(tick) and tick.left < x < tick.right and tick.top < y < tick.bottom)
+fn is_ticked(all: [Guide], x: Int, y: Int) -> Bool {
+  all.any(
+    guide => guide is :tick(tick) and tick.left < x < tick.right and tick.top < y < tick.bottom
+  )
 }

@@ -1,5 +1,5 @@
 import widgets/toasts
-import ../rules/design { Backdrop, Line, Producer, longest_line, longest_producer }
+import ../rules/design { Backdrop, Phrase, Producer, longest_phrase, longest_producer }
 import ../rules/format { Format, Measure, least_measure, most_measure }
 import ../rules/weight { Grams, least_grams, most_grams }
 import ../studio
@@ -142,12 +142,12 @@ view NumberField(label: Str, unit: Str, text: Str, on.enter: Text) {
 }
 
 // All that's typed before the field is left is one step for Undo.
-view LineField(label: Str, line: Line, example: Str, on.write: Line) {
+view LineField(label: Str, line: Phrase, example: Str, on.write: Phrase) {
   <label class="choice">
     {label}
     <input
       dir="auto"
-      maxlength={longest_line}
+      maxlength={longest_phrase}
       placeholder={example}
       value={line}
       on.input={on.write(value)}
