@@ -8,6 +8,36 @@ pub view Switch(label: Str, is_on: Bool, on.flip: Bool) {
   </label>
 }
 
+// A row of buttons, of which the chosen one is pressed. For a screen reader, `spoken_label` takes
+// the place of the row's label, and `spoken_noun` follows each button's.
+pub view Choices<T: Copy + Equal + Owned>(
+  label: Str,
+  options: [T],
+  label_of: fn(T) -> Str,
+  chosen: T,
+  spoken_label: Str? = none,
+  spoken_noun: Str? = none,
+  is_disabled: Bool = false,
+  on.choose: T,
+) {
+  <div class="choice">
+    {label}
+    <div class="segmented" role="group" aria-label={spoken_label else label}>
+      for i, option in options key i {
+        <button
+          class="small"
+          aria-label={spoken_noun.map(noun => "{label_of(option)} {noun}")}
+          aria-pressed={option == chosen}
+          disabled={is_disabled}
+          on.click={on.choose(option)}
+        >
+          {label_of(option)}
+        </button>
+      }
+    </div>
+  </div>
+}
+
 // `reading` is the amount in words, with its unit. However far the slider is dragged, that's one
 // step for Undo.
 pub view Slider(

@@ -3,26 +3,20 @@ import ../rules/design { Backdrop, Phrase, Producer, longest_phrase, longest_pro
 import ../rules/format { Format, Measure, least_measure, most_measure }
 import ../rules/weight { Grams, least_grams, most_grams }
 import ../studio
+import ./controls { Choices }
 
 pub view Lettering() {
   <section>
     <h2>"Label"</h2>
-    <div class="choice">
-      "Format"
-      <div class="segmented" role="group" aria-label="Format">
-        for format in Format.all {
-          // There's an outline that's called Jar, too.
-          <button
-            class="small"
-            aria-label="{format.label} format"
-            aria-pressed={studio.design.format == format}
-            on.click={studio.change(it => it.format = format)}
-          >
-            {format.label}
-          </button>
-        }
-      </div>
-    </div>
+    // There's an outline that's called Jar, too.
+    <Choices
+      label="Format"
+      options={Format.all}
+      label_of={it => it.label}
+      chosen={studio.design.format}
+      spoken_noun="format"
+      on.choose={studio.change(it => it.format = value)}
+    />
     <Measures/>
     <LineField
       label="Name"
@@ -37,20 +31,13 @@ pub view Lettering() {
       on.write={studio.adjust(it => it.subtitle = value)}
     />
     if studio.design.format == :jar { <JarWording/> }
-    <div class="choice">
-      "Backdrop"
-      <div class="segmented" role="group" aria-label="Backdrop">
-        for backdrop in Backdrop.all {
-          <button
-            class="small"
-            aria-pressed={studio.design.backdrop == backdrop}
-            on.click={studio.change(it => it.backdrop = backdrop)}
-          >
-            {backdrop.label}
-          </button>
-        }
-      </div>
-    </div>
+    <Choices
+      label="Backdrop"
+      options={Backdrop.all}
+      label_of={it => it.label}
+      chosen={studio.design.backdrop}
+      on.choose={studio.change(it => it.backdrop = value)}
+    />
   </section>
 }
 

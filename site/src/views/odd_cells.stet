@@ -5,7 +5,7 @@ import ../rules/census { Shape }
 import ../rules/design { MarkStyle }
 import ../rules/timeline
 import ../studio
-import ./controls { Switch }
+import ./controls { Choices, Switch }
 
 fn tally(shape: Shape) -> Text {
   if not hive.is_sound or not timeline.have_patches_met(playback.progress) { return "–" }
@@ -29,21 +29,15 @@ pub view OddCells() {
       is_on={studio.design.marks_odd_cells}
       on.flip={studio.change(it => it.marks_odd_cells = value)}
     />
-    <div class="choice">
-      "Style"
-      <div class="segmented" role="group" aria-label="Style of the marks">
-        for style in MarkStyle.all {
-          <button
-            class="small"
-            aria-pressed={studio.design.mark_style == style}
-            disabled={not studio.design.marks_odd_cells}
-            on.click={studio.change(it => it.mark_style = style)}
-          >
-            {style.label}
-          </button>
-        }
-      </div>
-    </div>
+    <Choices
+      label="Style"
+      options={MarkStyle.all}
+      label_of={it => it.label}
+      chosen={studio.design.mark_style}
+      spoken_label="Style of the marks"
+      is_disabled={not studio.design.marks_odd_cells}
+      on.choose={studio.change(it => it.mark_style = value)}
+    />
     <Switch
       label="Trace the meeting lines"
       is_on={studio.design.traces_lines}

@@ -1,6 +1,7 @@
 import ../fitting
 import ../rules/paper { Paper, boxes }
 import ../studio
+import ./controls { Choices }
 
 pub view Printing() {
   :label(layout) = fitting.product else return
@@ -8,20 +9,13 @@ pub view Printing() {
 
   <section>
     <h2>"Sheet"</h2>
-    <div class="choice">
-      "Paper size"
-      <div class="segmented" role="group" aria-label="Paper size">
-        for paper in Paper.all {
-          <button
-            class="small"
-            aria-pressed={studio.design.paper == paper}
-            on.click={studio.change(it => it.paper = paper)}
-          >
-            {paper.label}
-          </button>
-        }
-      </div>
-    </div>
+    <Choices
+      label="Paper size"
+      options={Paper.all}
+      label_of={it => it.label}
+      chosen={studio.design.paper}
+      on.choose={studio.change(it => it.paper = value)}
+    />
     <small role="status">
       "One {studio.design.paper.label} sheet holds {count.with_noun("label", "labels")}. "
       "Print it at actual size, and not to fit the page."

@@ -3,7 +3,7 @@ import ../rules/design { Honey }
 import ../rules/outline { Outline }
 import ../rules/point { units_per_mm }
 import ../studio
-import ./controls { Slider }
+import ./controls { Choices, Slider }
 
 pub view Outlines() {
   <section>
@@ -85,19 +85,12 @@ pub view Filling() {
       reading="{nest.pollen}%"
       on.slide={studio.adjust(it => it.nest.pollen = value)}
     />
-    <div class="choice">
-      "Honey"
-      <div class="segmented" role="group" aria-label="Honey">
-        for honey in Honey.all {
-          <button
-            class="small"
-            aria-pressed={studio.design.honey == honey}
-            on.click={studio.change(it => it.honey = honey)}
-          >
-            {honey.label}
-          </button>
-        }
-      </div>
-    </div>
+    <Choices
+      label="Honey"
+      options={Honey.all}
+      label_of={it => it.label}
+      chosen={studio.design.honey}
+      on.choose={studio.change(it => it.honey = value)}
+    />
   </section>
 }
