@@ -8,7 +8,7 @@ import ./input/dragging
 import ./studio
 import ./views/easel { Easel }
 import ./views/gallery { Gallery }
-import ./views/lettering { Lettering }
+import ./views/label_panel { LabelPanel }
 import ./views/odd_cells { OddCells }
 import ./views/player { Player }
 import ./views/printing { Printing }
@@ -70,7 +70,7 @@ view Page() {
     <div class="panel finishing">
       <OddCells/>
       <Filling/>
-      <Lettering/>
+      <LabelPanel/>
       <Printing/>
     </div>
     <Tooltips/>

@@ -63,3 +63,22 @@ pub view Slider(
     <span class="reading" aria-hidden="true">{reading}</span>
   </label>
 }
+
+// All that's typed before the field is left is one step for Undo.
+pub view TextField(label: Str, ...input) {
+  <label class="choice">
+    {label}
+    <input dir="auto" ... on.change={studio.finish_gesture()}/>
+  </label>
+}
+
+// A number is only taken once it's finished, since 5001 would pass through 50 and 500 on its way.
+pub view NumberField(label: Str, unit: Str, text: Str, on.enter: Text) {
+  <label class="choice">
+    {label}
+    <span class="input">
+      <input inputmode="numeric" aria-label={label} value={text} on.change={on.enter(value)}/>
+      <span>{unit}</span>
+    </span>
+  </label>
+}

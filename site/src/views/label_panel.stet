@@ -1,11 +1,12 @@
+// The panel for the format, its size, the wording and the backdrop.
 import widgets/toasts
 import ../rules/design { Backdrop, Phrase, Producer, longest_phrase, longest_producer }
 import ../rules/format { Format, Measure, least_measure, most_measure }
 import ../rules/weight { Grams, least_grams, most_grams }
 import ../studio
-import ./controls { Choices }
+import ./controls { Choices, NumberField, TextField }
 
-pub view Lettering() {
+pub view LabelPanel() {
   <section>
     <h2>"Label"</h2>
     // There's an outline that's called Jar, too.
@@ -18,17 +19,19 @@ pub view Lettering() {
       on.choose={studio.change(it => it.format = value)}
     />
     <Measures/>
-    <LineField
+    <TextField
       label="Name"
-      line={studio.design.title}
-      example="Hollow Oak Honey"
-      on.write={studio.adjust(it => it.title = value)}
+      maxlength={longest_phrase}
+      value={studio.design.title}
+      placeholder="Hollow Oak Honey"
+      on.input={studio.adjust(it => it.title = value)}
     />
-    <LineField
+    <TextField
       label="Small print"
-      line={studio.design.subtitle}
-      example="Raw wildflower honey"
-      on.write={studio.adjust(it => it.subtitle = value)}
+      maxlength={longest_phrase}
+      value={studio.design.subtitle}
+      placeholder="Raw wildflower honey"
+      on.input={studio.adjust(it => it.subtitle = value)}
     />
     if studio.design.format == :jar { <JarWording/> }
     <Choices
@@ -92,53 +95,22 @@ fn enter_weight(typed: Str) {
   }
 }
 
-fn write_producer(producer: Producer) { studio.adjust(it => it.producer = producer) }
-
 view JarWording() {
   grams = studio.design.weight.map(it => "{it}") else ""
 
   <NumberField label="Weight" unit="g" text={grams} on.enter={enter_weight(value)}/>
-  <label class="choice">
-    "Producer"
-    <input
-      dir="auto"
-      maxlength={longest_producer}
-      placeholder="Your name and address"
-      value={studio.design.producer}
-      on.input={write_producer(value)}
-      on.change={studio.finish_gesture()}
-    />
-  </label>
-  <LineField
-    label="Batch"
-    line={studio.design.batch}
-    example="Lot and best-before date"
-    on.write={studio.adjust(it => it.batch = value)}
+  <TextField
+    label="Producer"
+    value={studio.design.producer}
+    maxlength={longest_producer}
+    placeholder="Your name and address"
+    on.input={studio.adjust(it => it.producer = value)}
   />
-}
-
-// A number is only taken once it's finished, since 5001 would pass through 50 and 500 on its way.
-view NumberField(label: Str, unit: Str, text: Str, on.enter: Text) {
-  <label class="choice">
-    {label}
-    <span class="input">
-      <input inputmode="numeric" aria-label={label} value={text} on.change={on.enter(value)}/>
-      <span>{unit}</span>
-    </span>
-  </label>
-}
-
-// All that's typed before the field is left is one step for Undo.
-view LineField(label: Str, line: Phrase, example: Str, on.write: Phrase) {
-  <label class="choice">
-    {label}
-    <input
-      dir="auto"
-      maxlength={longest_phrase}
-      placeholder={example}
-      value={line}
-      on.input={on.write(value)}
-      on.change={studio.finish_gesture()}
-    />
-  </label>
+  <TextField
+    label="Batch"
+    maxlength={longest_phrase}
+    value={studio.design.batch}
+    placeholder="Lot and best-before date"
+    on.input={studio.adjust(it => it.batch = value)}
+  />
 }
