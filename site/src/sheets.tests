@@ -1,5 +1,5 @@
 // The choice of paper, and the sheets that the page saves.
-import test_tabs { BrowserTab, open_tab }
+import test_tabs { BrowserTab, open_tab, wait }
 import ./rules/design { Design }
 import ./rules/helpers { fully_worded }
 import ./testing/pdf_reader { number_after, object_at, page_entries, page_of }
@@ -91,6 +91,15 @@ test "a Letter sheet has 12 lids, and a clear backdrop leaves the paper bare" {
   page = page_of(sheet.body)
   expect page.labels.size == 12 and page.height.is_near(279.4, 0.01)
   expect_same_label(tab, sheet.body)
+}
+
+test "a picture can be saved while a sheet is still being made" {
+  set_time_limit(120s)
+  tab = open_showing(fully_worded())
+  for button in ["Save sheet", "Save picture"] { tab.click(button) }
+  while tab.downloads().size < 2 { wait(10ms) }
+  expect tab.downloads().map(file => file.name).sorted()
+    == ["hollow-oak-honey.pdf", "hollow-oak-honey.png"]
 }
 
 test "the size, the paper and the wording survive an example and a surprise, and go in a link" {

@@ -8,25 +8,24 @@ import ../rules/design { file_name }
 import ../rules/link
 import ../studio
 
-action save_picture() {
-  skip if running
-
-  name = file_name(studio.design.title, "png")
-  if await saving.png_of(hive.scene) is some(png) {
-    Files.download(Files.from_bytes(name, "image/png", png))
-  } else {
-    toasts.show("This browser couldn't make the picture.", kind: :error)
-  }
+table Download | extension: Str | media_type: Str {
+  picture      | "png"          | "image/png"
+  sheet        | "pdf"          | "application/pdf"
 }
 
-action save_sheet() {
-  skip if running
+action save(download: Download) {
+  skip if running for download
 
-  name = file_name(studio.design.title, "pdf")
-  if await saving.pdf_of(hive.scene) is some(pdf) {
-    Files.download(Files.from_bytes(name, "application/pdf", pdf))
+  name = file_name(studio.design.title, download.extension)
+  made = match download {
+    :picture => await saving.png_of(hive.scene)
+    :sheet => await saving.pdf_of(hive.scene)
+  }
+
+  if made is some(bytes) {
+    Files.download(Files.from_bytes(name, download.media_type, bytes))
   } else {
-    toasts.show("This browser couldn't make the sheet.", kind: :error)
+    toasts.show("This browser couldn't make the {download.name}.", kind: :error)
   }
 }
 
@@ -67,15 +66,15 @@ pub view Toolbar() {
     <button
       class="primary"
       disabled={not hive.can_save}
-      aria-busy={save_picture.running}
-      on.click={save_picture()}
+      aria-busy={save.running_for(:picture)}
+      on.click={save(:picture)}
     >
       <Icon name={icons.download}/>"Save picture"
     </button>
     <button
       disabled={not hive.can_save or fitting.product is :picture}
-      aria-busy={save_sheet.running}
-      on.click={save_sheet()}
+      aria-busy={save.running_for(:sheet)}
+      on.click={save(:sheet)}
     >
       <Icon name={icons.printer}/>"Save sheet"
     </button>
