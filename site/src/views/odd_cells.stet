@@ -60,6 +60,9 @@ view Swatch(shape: Shape) {
   })
 
   <svg viewBox="-1.1 -1.1 2.2 2.2" aria-hidden="true">
-    <polygon points={corners.join(" ")} fill={overlay.color_of(shape, studio.design.mark_style)}/>
+    <polygon
+      points={corners.join(" ")}
+      fill={overlay.swatch_color(shape, studio.design.mark_style)}
+    />
   </svg>
 }
