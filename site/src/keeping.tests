@@ -176,7 +176,7 @@ test "an edit says so if it replaces a saved design that wasn't showing, and onl
   expect warnings(tab) == 1
 }
 
-test "Undo and Redo in a tab that's out of date save nothing and don't warn, but an edit does both" {
+test "in a tab that's out of date, an edit saves and warns, but Undo and Redo do neither" {
   set_time_limit(120s)
   (first, second) = (Hand(:mouse).tab, Hand(:mouse).tab)
   first.click("Two halves")

@@ -7,7 +7,7 @@ import ./testing/ink { Inked, columns_in, height_of, inked_in, millimeters }
 import ./testing/magnifier { Magnifier }
 import ./testing/marks { comb_of, expect_marks }
 import ./testing/png { Image, is_600_dots_to_the_inch }
-import ./testing/tabs { lines_on, open_finished, open_showing, save, show }
+import ./testing/tabs { lines_on, open_showing, save, show }
 
 with test_tabs
 

@@ -2,7 +2,7 @@
 // box. A PDF measures in points, from the paper's bottom left.
 import ../rules/format { Cut }
 import ../rules/layout { Area }
-import ../rules/paper { Guide, Paper, boxes, guide_thickness, guides, is_turned }
+import ../rules/paper { Paper, boxes, guide_thickness, guides, is_turned }
 
 // `colors` has three bytes for each dot and `opacities` has one, and zlib has packed them both.
 pub data Packed { width: Int, height: Int, colors: List<u8>, opacities: List<u8> }

@@ -1,6 +1,6 @@
 // The panel for the format, its size, the wording and the backdrop.
 import widgets/toasts
-import ../rules/design { Backdrop, Phrase, Producer, longest_phrase, longest_producer }
+import ../rules/design { Backdrop, longest_phrase, longest_producer }
 import ../rules/format { Format, Measure, least_measure, most_measure }
 import ../rules/weight { Grams, least_grams, most_grams }
 import ../studio
@@ -9,7 +9,7 @@ import ./controls { Choices, NumberField, TextField }
 pub view LabelPanel() {
   <section>
     <h2>"Label"</h2>
-    // There's an outline that's called Jar, too.
+    // There's an outline that's called Jar too, so a screen reader says "Jar format".
     <Choices
       label="Format"
       options={Format.all}
@@ -101,8 +101,8 @@ view JarWording() {
   <NumberField label="Weight" unit="g" text={grams} on.enter={enter_weight(value)}/>
   <TextField
     label="Producer"
-    value={studio.design.producer}
     maxlength={longest_producer}
+    value={studio.design.producer}
     placeholder="Your name and address"
     on.input={studio.adjust(it => it.producer = value)}
   />
