@@ -71,14 +71,22 @@ test "an A4 sheet has 8 of the jar label that's showing" {
   expect_same_label(tab, sheet.body)
 }
 
+// This follows README's example, step by step.
 test "an A4 sheet has 8 of a label in gold" {
   set_time_limit(240s)
-  tab = open_finished()
-  for choice in ["Hanging", "Gold", "Jar format"] { tab.click(choice) }
-  tab.paste("Name", "Hollow Oak Honey")
+  tab = open_tab("/")
+  tab.set_frame_rate(5)
+  tab.click("Hanging")
+  wait(8s)
+  expect tab.is_visible("Grow again")
+  for choice in ["Gold", "Jar format"] { tab.click(choice) }
+  tab.type("Name", "Hollow Oak Honey")
   enter(tab, "Weight", "340")
+  expect lines_on(tab).join(" ") == "Hollow Oak Honey 340 g (12 oz)"
+  expect (tab.value("Width"), tab.value("Height")) == ("90", "60")
   sheet = save(tab, button: "Save sheet")
   page = page_of(sheet.body)
+  expect sheet.name == "hollow-oak-honey.pdf"
   expect page.labels.size == 8 and page.height.is_near(297.0, 0.01)
   expect_same_label(tab, sheet.body)
 }
